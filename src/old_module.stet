@@ -1,0 +1,22 @@
+// The schools' old C module, which is in legacy/. old_module.c answers the port.
+import ./ground { Point, Speed, square_distance }
+
+pub data Ray { from: Point, to: Point }
+
+// Milliseconds. The slowest wave crosses the whole map in less than the limit.
+pub type TravelTime = Int where 0 <= it <= 400_000_000
+
+pub port OldModule {
+  // Nothing is proved about C, so each time that it predicts is checked before it's believed.
+  travel_times(rays: [Ray], speed: Speed) readonly -> List<TravelTime>
+    guarded claim result.size == rays.size
+    guarded claim every i, ray in rays { is_travel_time(result[i], ray, speed) }
+}
+
+// Whether a wave reaches the ray's end during the millisecond that begins at `ms`. A speed times a
+// number of milliseconds is a number of millimetres, and comparing squares avoids a root.
+pub fn is_travel_time(ms: TravelTime, ray: Ray, speed: Speed) -> Bool {
+  before = i128(ms * speed)
+  after = i128((ms + 1) * speed)
+  before * before <= i128(square_distance(ray.from, ray.to)) * 1_000_000 < after * after
+}
