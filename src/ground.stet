@@ -16,3 +16,33 @@ pub fn square_distance(a: Point, b: Point) -> Int {
   down = a.depth - b.depth
   east * east + north * north + down * down
 }
+
+pub type Step = Int where 1 <= it <= max_metres
+
+// Evenly spaced coordinates, including both ends.
+pub data Axis { first: Metres, last: Metres, step: Step }
+  where first <= last, (last - first) % step == 0
+
+// Starts at `first`, and takes as many steps as it can without passing `limit`.
+pub fn Axis.covering(first: Metres, limit: Metres, step: Step) -> Axis {
+  require first <= limit
+
+  Axis { first, last: first + (limit - first) / step * step, step }
+}
+
+pub fn Axis.count(self) -> Int { (@last - @first) / @step + 1 }
+
+pub fn Axis.has(self, at: Metres) -> Bool { @first <= at <= @last and (at - @first) % @step == 0 }
+
+pub fn Axis.is_end(self, at: Metres) -> Bool { at == @first or at == @last }
+
+// A box of evenly spaced points.
+pub data Grid { east: Axis, north: Axis, depth: Axis }
+
+pub fn Grid.has(self, point: Point) -> Bool {
+  @east.has(point.east) and @north.has(point.north) and @depth.has(point.depth)
+}
+
+pub fn Grid.is_on_boundary(self, point: Point) -> Bool {
+  @east.is_end(point.east) or @north.is_end(point.north) or @depth.is_end(point.depth)
+}

@@ -1,0 +1,24 @@
+// What the schools saw of one tremor.
+import ./ground { Point, Speed }
+
+// There are four unknowns: east, north, depth and the time when the quake began.
+pub const min_stations = 4
+
+// Milliseconds after the first arrival. No tremor takes a day to get from one school to another.
+pub const max_arrival_ms = 86_400_000
+
+pub type Arrival = Int where 0 <= it <= max_arrival_ms
+
+pub data Station { place: Point, arrival: Arrival }
+
+// Only a Survey can be searched, so nothing is located from too few stations.
+pub type Survey { pub readonly stations: List<Station>, pub readonly speed: Speed }
+
+pub data TooFewStations { places: Int }
+
+// Stations in the same place count once, since they can't tell two locations apart.
+pub fn Survey.new(take stations: List<Station>, speed: Speed) -> Survey {
+  places = Set.of(stations.map(station => station.place)).size
+  if places < min_stations { fail TooFewStations { places } }
+  Survey { stations, speed }
+}
