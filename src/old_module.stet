@@ -1,16 +1,23 @@
 // The schools' old C module, which is in legacy/. old_module.c answers the port.
-import ./ground { Point, Speed, square_distance }
+import ./ground { Grid, Point, Speed, square_distance }
+import ./survey { Station }
 
 pub data Ray { from: Point, to: Point }
 
 // Milliseconds. The slowest wave crosses the whole map in less than the limit.
 pub type TravelTime = Int where 0 <= it <= 400_000_000
 
+pub data OldFit { point: Point, score: Int }
+
 pub port OldModule {
   // Nothing is proved about C, so each time that it predicts is checked before it's believed.
   travel_times(rays: [Ray], speed: Speed) readonly -> List<TravelTime>
     guarded claim result.size == rays.size
     guarded claim every i, ray in rays { is_travel_time(result[i], ray, speed) }
+
+  // Tries every point of the grid.
+  search(stations: [Station], speed: Speed, grid: Grid) readonly -> OldFit
+    require stations.size > 0
 }
 
 // Whether a wave reaches the ray's end during the millisecond that begins at `ms`. A speed times a

@@ -1,5 +1,6 @@
 // These tests call the real C code.
 import ./ground { max_metres }
+import ./model
 
 fn from_origin(east: ground.Metres, north: ground.Metres, depth: ground.Metres) -> Ray {
   Ray { from: Point { east: 0, north: 0, depth: 0 }, to: Point { east, north, depth } }
@@ -36,4 +37,11 @@ test "the check accepts the predicted time and neither of its neighbours" (ray: 
   expect is_travel_time(ms, ray, speed)
   expect not is_travel_time(ms + 1, ray, speed)
   expect ms == 0 or not is_travel_time(ms - 1, ray, speed)
+}
+
+test "the old search finds a point with the model's least score" (seed: u64) {
+  (tremor, grid) = model.small_world(seed)
+  found = OldModule.search(tremor.stations, tremor.speed, grid)
+  expect grid.has(found.point) and found.score == model.score(tremor, found.point)
+  expect model.points(grid).all(point => found.score <= model.score(tremor, point))
 }
