@@ -1,8 +1,8 @@
-// How well a point explains the arrivals, and how well any point in a block possibly could.
+// How well a point explains the arrivals.
 //
 // If the quake was at a given point, each station implies a start time: its arrival, less the
 // travel time. The point's score says how far those times are from agreeing.
-import ./ground { Grid, Point }
+import ./ground { Point }
 import ./old_module { OldModule, Ray }
 import ./survey { Survey }
 
@@ -21,27 +21,6 @@ pub fn at(tremor: Survey, point: Point) -> Fit {
   start = median(starts)
   errors = starts.map(implied => implied - start)
   Fit { point, start, errors, score: errors.sum(error => error.abs()) }
-}
-
-// No point in the block scores less than this.
-//
-// The block's farthest and nearest places give each station a window of start times. Its error is
-// at least the gap between the true start and that window, so this finds the least total of the
-// gaps. Twice a gap is the distance to both ends of the window, less the window's width.
-pub fn lower_bound(tremor: Survey, block: Grid) -> Int {
-  stations = tremor.stations
-  count = stations.size
-  longest = stations.map(station => Ray { from: block.farthest(station.place), to: station.place })
-  shortest = stations.map(station => Ray { from: block.nearest(station.place), to: station.place })
-
-  // One call has both, since a call into the sandbox costs more than the predictions do.
-  times = OldModule.travel_times(longest + shortest, tremor.speed)
-  earliest = List.filled_by(count, i => stations[i].arrival - times[i])
-  latest = List.filled_by(count, i => stations[i].arrival - times[count + i])
-
-  ends = earliest + latest
-  start = median(ends)
-  (ends.sum(end => (end - start).abs()) - (latest.sum() - earliest.sum())) / 2
 }
 
 // No other time has a smaller total distance to these times.

@@ -47,19 +47,15 @@ pub fn Grid.is_on_boundary(self, point: Point) -> Bool {
   @east.is_end(point.east) or @north.is_end(point.north) or @depth.is_end(point.depth)
 }
 
-fn Axis.nearest(self, to: Metres) -> Metres { to.clamp(@first, @last) }
+fn Axis.middle(self) -> Metres { (@first + @last) / 2 }
+
+// The middle of the grid's box, which may lie between its points.
+pub fn Grid.middle(self) -> Point {
+  Point { east: @east.middle(), north: @north.middle(), depth: @depth.middle() }
+}
 
 fn Axis.farthest(self, from: Metres) -> Metres {
   if from - @first >= @last - from { @first } else { @last }
-}
-
-// The nearest place in the grid's box, which may lie between its points.
-pub fn Grid.nearest(self, to: Point) -> Point {
-  Point {
-    east: @east.nearest(to.east),
-    north: @north.nearest(to.north),
-    depth: @depth.nearest(to.depth),
-  }
 }
 
 pub fn Grid.farthest(self, from: Point) -> Point {

@@ -1,0 +1,36 @@
+import ./ground { Axis }
+import ./model
+
+const source = Point { east: 30_000, north: 20_000, depth: 8000 }
+
+// Five schools within a few kilometres of each other.
+const town: List<(Int, Int)> = [(0, 0), (3000, 0), (0, 3000), (-3000, 500), (500, -3000)]
+
+fn cube(corner: Point, side: Int, step: Int) -> Grid {
+  Grid {
+    east: Axis.covering(corner.east, corner.east + side, step),
+    north: Axis.covering(corner.north, corner.north + side, step),
+    depth: Axis.covering(corner.depth, corner.depth + side, step),
+  }
+}
+
+test "no point of a block scores less than its bound" (seed: u64) {
+  (tremor, grid) = model.small_world(seed)
+  bound = least_score(tremor, grid)
+  expect model.points(grid).all(point => bound <= model.score(tremor, point))
+}
+
+test "the bound of a single point only loses a little to rounding" (seed: u64) {
+  (tremor, grid) = model.small_world(seed)
+
+  // Each pair of stations may lose 2 ms, and the time that a wave takes to go a few metres.
+  rounding = tremor.stations.size / 2 * (2 + 6000.ceil_div(tremor.speed))
+  for point in model.points(grid).first_items(20) {
+    expect 0 <= model.score(tremor, point) - least_score(tremor, cube(point, 0, 1)) <= rounding
+  }
+}
+
+test "a block larger than the town is ruled out, if it lies in the wrong direction" {
+  block = cube(Point { east: -50_000, north: 20_000, depth: 0 }, 10_000, 1000)
+  expect least_score(model.felt_at(town, source, 6000), block) > 1000
+}
