@@ -65,3 +65,42 @@ pub fn Grid.farthest(self, from: Point) -> Point {
     depth: @depth.farthest(from.depth),
   }
 }
+
+pub fn Grid.first(self) -> Point {
+  Point { east: @east.first, north: @north.first, depth: @depth.first }
+}
+
+fn Grid.last(self) -> Point {
+  Point { east: @east.last, north: @north.last, depth: @depth.last }
+}
+
+// Whether a block, which is part of this grid, has any point on the grid's boundary.
+pub fn Grid.has_boundary_in(self, block: Grid) -> Bool {
+  @is_on_boundary(block.first()) or @is_on_boundary(block.last())
+}
+
+fn Axis.length(self) -> Int { @last - @first }
+
+fn Axis.halves(self) -> (Axis, Axis) {
+  require @first < @last
+
+  cut = @first + @length() / @step / 2 * @step
+  (Axis { ..self, last: cut }, Axis { ..self, first: cut + @step })
+}
+
+// Cuts the grid across its longest side. Returns none if it's a single point.
+pub fn Grid.halves(self) -> (Grid, Grid)? {
+  longest = max(@east.length(), max(@north.length(), @depth.length()))
+  if longest == 0 { return none }
+
+  if @east.length() == longest {
+    (low, high) = @east.halves()
+    (Grid { ..self, east: low }, Grid { ..self, east: high })
+  } else if @north.length() == longest {
+    (low, high) = @north.halves()
+    (Grid { ..self, north: low }, Grid { ..self, north: high })
+  } else {
+    (low, high) = @depth.halves()
+    (Grid { ..self, depth: low }, Grid { ..self, depth: high })
+  }
+}

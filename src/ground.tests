@@ -18,3 +18,12 @@ test "all of a 3 by 3 by 3 grid is boundary, apart from its centre" {
   expect Grid { east: axis, north: axis, depth: axis }.is_on_boundary(point)
     == (point != Point { east: 1, north: 1, depth: 1 })
 }
+
+test "halving shares out the points, until one is left" {
+  odd = Axis.covering(-10, 30, 10)
+  one = Axis.covering(5, 5, 10)
+  low = Grid { east: one, north: Axis.covering(-10, 10, 10), depth: one }
+  high = Grid { east: one, north: Axis.covering(20, 30, 10), depth: one }
+  expect Grid { east: one, north: odd, depth: one }.halves() == (low, high)
+  expect Grid { east: one, north: one, depth: one }.halves() is none
+}
