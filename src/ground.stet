@@ -4,6 +4,7 @@
 pub const max_metres = 10_000_000
 
 pub type Metres = Int where -max_metres <= it <= max_metres
+pub type Radius = Metres where it >= 0
 
 // Metres a second. The range is wider than that of any wave in rock or soil.
 pub type Speed = Int where 100 <= it <= 20_000

@@ -1,4 +1,4 @@
-import ./ground { Axis, Point }
+import ./ground { Axis }
 import ./model
 import ./old_module { OldModule }
 
@@ -20,21 +20,62 @@ fn region(step: Int) -> Grid {
 test "the best score is the old search's" (seeds: [u64; 8]) {
   for seed in seeds {
     (tremor, grid) = model.small_world(seed)
-    best = best_fit(tremor, grid)
+    best = locate(tremor, grid, 1, 0).best
     expect best.score == OldModule.search(tremor.stations, tremor.speed, grid).score
     expect grid.has(best.point) and best.score == model.score(tremor, best.point)
   }
 }
 
-test "a point on the boundary wins a tie" (seed: u64) {
+test "the fit is doubtful just when a point with the best score is on the boundary" (seed: u64) {
   (tremor, grid) = model.small_world(seed)
-  best = best_fit(tremor, grid)
-  ties = model.points(grid).filter(point => model.score(tremor, point) == best.score)
-  expect grid.is_on_boundary(best.point) == ties.any(point => grid.is_on_boundary(point))
+  found = locate(tremor, grid, 1, 0)
+  ties = model.points(grid).filter(point => model.score(tremor, point) == found.best.score)
+  expect found.is_doubtful == ties.any(point => grid.is_on_boundary(point))
+  expect found.is_doubtful == grid.is_on_boundary(found.best.point)
+}
+
+type Steps = Int where 1 <= it <= 6
+
+test "the rival is the best distant point, if that's within the margin" (seed: u64, steps: Steps) {
+  (tremor, grid) = model.small_world(seed)
+  distant = steps * grid.east.step
+  margin = each(0, 3, 50, 2000)
+  found = locate(tremor, grid, distant, margin)
+  rivals = model.points(grid).filter(
+    point => model.square_metres(point, found.best.point) >= distant * distant
+      and model.score(tremor, point) <= found.best.score + margin * tremor.stations.size
+  )
+  expect found.rival?.score == rivals.map(point => model.score(tremor, point)).min()
+  if found.rival is some(rival) { expect rivals.has(rival.point) }
 }
 
 test "a quake is found among 300 million points by scoring only a few" {
-  best = best_fit(model.felt_at(county, source, 6000), region(100))
-  expect best.point == source and best.score == 0
+  found = locate(model.felt_at(county, source, 6000), region(100), 10_000, 50)
+  expect found.best.point == source and found.best.score == 0
+  expect not found.is_doubtful and found.rival is none
   expect OldModule.travel_times.calls.size < 200
+}
+
+test "a quake beyond any face of the grid is doubtful" {
+  outside = each(
+    Point { ..source, east: -60_000 },
+    Point { ..source, east: 60_000 },
+    Point { ..source, north: -60_000 },
+    Point { ..source, north: 60_000 },
+    Point { ..source, depth: 0 },
+    Point { ..source, depth: 35_000 },
+  )
+  expect locate(model.felt_at(county, outside, 6000), region(250), 10_000, 50).is_doubtful
+}
+
+test "schools along a straight road can't tell one side of it from the other" {
+  road = [(-30_000, 0), (-10_000, 0), (5000, 0), (20_000, 0), (35_000, 0)]
+  tremor = model.felt_at(road, Point { east: 4000, north: 20_000, depth: 9000 }, 6000)
+  found = locate(tremor, region(1000), 35_000, 0)
+  rival = found.rival else panic("the mirror image fits as well")
+  expect found.best.score == 0 and rival.score == 0
+
+  // Every point of a circle around the road fits, so the rival needn't be the exact mirror image.
+  expect rival.point.east == 4000 and rival.point.north * found.best.point.north < 0
+  expect rival.point.north.pow(2) + rival.point.depth.pow(2) == 20_000.pow(2) + 9000.pow(2)
 }
