@@ -1,0 +1,57 @@
+import time
+
+const three_schools = """
+  school,east_km,north_km,arrival
+  Ash,0,0,2027-01-06T00:00:00.250Z
+  "Birch, Upper", 1.5 , -2.25 , 2027-01-05T23:59:59.9Z
+  Cedar,10000,0.001,2027-01-06T01:00:01+01:00
+  """
+
+fn with_row(row: Str) -> Readings { parse("{three_schools}\n{row}\n", 6000) }
+
+test "arrivals count from the first, across midnight and time zones" {
+  read = with_row("Dale,-10000,3,2027-01-06T00:00:00.000999Z")
+  expect read.schools == ["Ash", "Birch, Upper", "Cedar", "Dale"]
+  expect time.format(read.first_arrival) == "2027-01-05T23:59:59.900Z"
+  expect read.tremor.stations.map(station => station.arrival) == [350, 0, 1100, 100]
+  expect read.tremor.stations.map(station => (station.place.east, station.place.north))
+    == [(0, 0), (1500, -2250), (10_000_000, 1), (-10_000_000, 3000)]
+}
+
+test "too few schools are refused" {
+  expect parse(three_schools, 6000) fails survey.TooFewStations { places: 3 }
+  expect parse("school,east_km,north_km,arrival\n", 6000) fails survey.TooFewStations { places: 0 }
+}
+
+test "a bad cell is refused with its line and column" {
+  expect with_row("Dale,10000.001,3,2027-01-06T00:00:00Z") fails csv.RecordError {
+    line: 5,
+    column: "east_km",
+    ..,
+  }
+
+  expect with_row("Dale,1,0.0001,2027-01-06T00:00:00Z") fails csv.RecordError {
+    line: 5,
+    column: "north_km",
+    ..,
+  }
+
+  expect with_row(
+    "Dale,1,3,{each("", "noon", "10:15:32", "2027-01-06T00:00:00", "2027-01-06")}"
+  ) fails csv.RecordError { line: 5, column: "arrival", .. }
+}
+
+test "arrivals can be a day apart, and no more" {
+  expect with_row("Dale,1,3,2027-01-06T23:59:59.900Z").tremor.stations[3].arrival == 86_400_000
+  expect with_row("Dale,1,3,2027-01-06T23:59:59.901Z") fails TooFarApart {
+    first: "Birch, Upper",
+    later: "Dale",
+  }
+
+  expect with_row("Dale,1,3,9999-12-31T23:59:59Z") fails TooFarApart {
+    first: "Birch, Upper",
+    later: "Dale",
+  }
+
+  expect with_row("Dale,1,3,0001-01-01T00:00:00Z") fails TooFarApart { first: "Dale", later: "Ash" }
+}
