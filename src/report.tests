@@ -1,0 +1,51 @@
+import ./model
+
+const place = Point { east: -1500, north: 20_000, depth: 9001 }
+const best = Fit { point: place, start: -1250, errors: [0, 120, -7, 0], score: 127 }
+
+fn report_of(found: Location, last_school: Str = "Dale") -> Text {
+  read = Readings {
+    schools: ["Ash", "École Birch", "Cedar", last_school],
+    first_arrival: Moment.from_ms(86_400_000),
+    tremor: model.felt_at([(0, 0), (1, 0), (2, 0), (3, 0)], place, 6000),
+  }
+
+  across = Axis.covering(-30_000, 30_000, 500)
+  text(read, Grid { east: across, north: across, depth: Axis.covering(1, 10_001, 500) }, found)
+}
+
+test "a report gives the location, the depth and each school's error" {
+  expect report_of(Location { best, is_doubtful: false, rival: none }) == """
+    Location  east -1.5 km, north 20 km
+    Depth     9.001 km
+    Began     1970-01-01T23:59:58.750Z
+    Score     127 ms of timing error in all
+    Grid      east -30 to 30 km, north -30 to 30 km, depth 0.001 to 10.001 km, every 0.5 km
+
+    No distant point of the grid fits almost as well.
+
+    School       Timing error
+    Ash                  0 ms
+    École Birch       +120 ms
+    Cedar               -7 ms
+    Dale                 0 ms
+
+    """
+}
+
+test "a doubt and a rival are both shown" {
+  rival = Fit { ..best, point: Point { ..place, north: -20_000 }, score: 130 }
+  expect report_of(Location { best, is_doubtful: true, rival }).contains("""
+
+    DOUBTFUL: the best fit is on the boundary of the grid, so the quake may lie outside it.
+
+    A location 40 km away fits almost as well, with a score of 130 ms:
+    east -1.5 km, north -20 km, depth 9.001 km
+
+    """)
+}
+
+test "a school's name can't add lines or move the cursor" {
+  shown = report_of(Location { best, is_doubtful: false, rival: none }, "a\nb\u{1b}[2J")
+  expect shown.lines().size == 13 and not shown.has(0x1b)
+}
