@@ -7,6 +7,7 @@ import io
 import system
 import ./area { Span }
 import ./ground { Grid }
+import ./old_module { OldModule }
 import ./readings { Km, Readings }
 import ./report
 import ./search { Margin }
@@ -27,6 +28,7 @@ data Options {
   step: Length = 0.5,  // the distance between the grid's points
   distant: Length = 10,  // how far away another location has to be to be reported
   margin: Margin = 50,  // how much worse it may fit, for each school
+  check: Bool,  // also run the old search of every point, which is slow, and compare the scores
 }
 
 Options is cli.Cli {
@@ -44,6 +46,7 @@ table Exit    | code: u8 {
   refused     | 1
   bad_input   | 2
   output_lost | 3
+  mismatch    | 4
 }
 
 type Failure { exit: Exit, message: Text }
@@ -79,11 +82,27 @@ fn grid_for(options: Options, tremor: Survey) -> Grid {
   }
 }
 
+fn check_score(tremor: Survey, grid: Grid, score: Int) {
+  old_score = OldModule.search(tremor.stations, tremor.speed, grid).score
+  if old_score != score {
+    fail Failure {
+      exit: :mismatch,
+      message: "the old search scores {old_score} ms, not {score} ms",
+    }
+  }
+}
+
 fn run(options: Options) {
   read = read_input(options)
   grid = grid_for(options, read.tremor)
   found = search.locate(read.tremor, grid, options.distant.units, options.margin)
-  io.write_stdout(report.text(read, grid, found)) catch e {
+  var output = report.text(read, grid, found)
+  if options.check {
+    check_score(read.tremor, grid, found.best.score)
+    output.add("\nThe old search, which tried every point, has the same best score.\n")
+  }
+
+  io.write_stdout(output) catch e {
     fail Failure { exit: :output_lost, message: "the output is incomplete: {e}" }
   }
 }

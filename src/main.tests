@@ -67,6 +67,19 @@ test "a rival is shown just when it's distant enough and within the margin" with
   })
 }
 
+test "the old search only runs for --check, which reports whether it agrees" with scenarios {
+  with_tool(() => {
+    plain = run_command("exact.csv --speed 5 --step 2").stdout
+    expect OldModule.search never called
+    expect run_command("exact.csv --speed 5 --step 2 --check").stdout
+      == "{plain}\nThe old search, which tried every point, has the same best score.\n"
+
+    point = ground.Point { east: 0, north: 0, depth: 0 }
+    OldModule.search.answer_next(old_module.OldFit { point, score: 7 })
+    expect_failure("exact.csv --speed 5 --check", "", 4, "the old search scores 7 ms, not 0 ms")
+  })
+}
+
 test "too few stations get a refusal and no location" with scenarios {
   with_tool(() => {
     three = exact.lines().first_items(4).join("\n")

@@ -1,0 +1,53 @@
+#!/bin/sh
+# Runs the built program, $PROGRAM, on large and awkward inputs.
+set -eu
+
+# Prints what some schools, scattered over a square, would see of a quake at 40 km east, 25 km south
+# and 9 km down. The arguments are how many schools, the square's side in km, and the most that a
+# clock is late, in ms.
+schools() {
+  awk -v count="$1" -v side="$2" -v noise="$3" 'BEGIN {
+    print "school,east_km,north_km,arrival"
+    for (i = 1; i <= count; i++) {
+      east = sprintf("%.3f", ((i * 0.7548776662) % 1 - 0.5) * side)
+      north = sprintf("%.3f", ((i * 0.5698402910) % 1 - 0.5) * side)
+      seconds = sqrt((east - 40) ^ 2 + (north + 25) ^ 2 + 81) / 6 + (i * i * 0.618034) % 1 * noise / 1000
+      printf "School %d,%s,%s,2027-01-06T10:15:%06.3fZ\n", i, east, north, seconds
+    }
+  }'
+}
+
+# Expects some text in the report. The other arguments are the program's.
+expect_report() {
+  text=$1
+  shift
+  "$PROGRAM" "$@" > out
+  grep -qF -- "$text" out || { echo "$*: expected '$text', but got: $(head -n 20 out)"; exit 1; }
+}
+
+# Each of these grids has millions of points. The closer the schools, the less can be discarded.
+for side in 100 30 6 0.3; do
+  schools 7 "$side" 80 > tremor.csv
+  expect_report 'has the same best score' tremor.csv --check
+done
+
+# The whole map at the finest step is 4 * 10^21 points.
+schools 12 120 0 > tremor.csv
+expect_report 'Score     0 ms' tremor.csv \
+  --east -10000:10000 --north -10000:10000 --depth 0:10000 --step 0.001
+
+schools 20000 120 20 > tremor.csv
+expect_report 'east 40 km, north -25 km' tremor.csv
+
+# Every number is at one of its limits.
+cat > tremor.csv <<'END'
+school,east_km,north_km,arrival
+A,-10000,-10000,2027-01-06T00:00:00Z
+B,10000,-10000,2027-01-07T00:00:00Z
+C,-10000,10000,2027-01-07T00:00:00Z
+D,10000,10000,2027-01-06T00:00:00Z
+END
+for speed in 0.1 20; do
+  expect_report 'has the same best score' tremor.csv --check \
+    --speed "$speed" --depth 0:10000 --step 200 --distant 10000 --margin 86400000
+done
