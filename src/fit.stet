@@ -2,9 +2,9 @@
 //
 // If the quake was at a given point, each station implies a start time: its arrival, less the
 // travel time. The point's score says how far those times are from agreeing.
-import ./ground { Point }
-import ./old_module { OldModule, Ray }
-import ./survey { Survey }
+import ./ground { Point, Speed }
+import ./old_module { OldModule, Ray, travel_ms }
+import ./survey { Station, Survey }
 
 // Times are in milliseconds, and `start` is on the same clock as the arrivals.
 pub data Fit {
@@ -14,10 +14,33 @@ pub data Fit {
   score: Int,
 }
 
+pub spec fn implied_start(station: Station, speed: Speed, point: Point) -> Int {
+  station.arrival - travel_ms(point, station.place, speed)
+}
+
+// The sum of the timing errors, if the quake began at this point and time.
+pub spec fn total_error(tremor: Survey, point: Point, start: Int) -> Int {
+  claim result >= 0
+
+  tremor.stations.sum(station => (implied_start(station, tremor.speed, point) - start).abs())
+}
+
+// The fit's errors are the true ones for its point and start time, and its score is their sum.
+pub spec fn Fit.is_true(self, tremor: Survey) -> Bool {
+  @errors == tremor.stations.map(station => implied_start(station, tremor.speed, @point) - @start)
+    and @score == @errors.sum(error => error.abs())
+    and @score == total_error(tremor, @point, @start)
+}
+
 pub fn at(tremor: Survey, point: Point) -> Fit {
+  claim result.point == point and result.is_true(tremor)
+  claim every other: Int { result.score <= total_error(tremor, point, other) }
+
   rays = tremor.stations.map(station => Ray { from: point, to: station.place })
   times = OldModule.travel_times(rays, tremor.speed)
   starts = List.filled_by(times.size, i => tremor.stations[i].arrival - times[i])
+  prove starts == tremor.stations.map(station => implied_start(station, tremor.speed, point))
+  prove every other: Int { spread(starts, other) == total_error(tremor, point, other) }
   start = median(starts)
   errors = starts.map(implied => implied - start)
   Fit { point, start, errors, score: errors.sum(error => error.abs()) }
@@ -26,6 +49,29 @@ pub fn at(tremor: Survey, point: Point) -> Fit {
 // No other time has a smaller total distance to these times.
 fn median(times: [Int]) -> Int {
   require times.size > 0
+  claim every other: Int { spread(times, result) <= spread(times, other) }
 
-  times.sorted()[times.size / 2]
+  sorted = times.sorted()
+  middle = sorted[times.size / 2]
+  prove every other: Int { spread(times, middle) <= spread(times, other) } by {
+    middle_is_best(sorted, middle, other)
+    permutation_sum(times, sorted, time => (time - middle).abs())
+    permutation_sum(times, sorted, time => (time - other).abs())
+  }
+
+  middle
+}
+
+spec fn spread(times: [Int], from: Int) -> Int { times.sum(time => (time - from).abs()) }
+
+// No time is nearer to the two outermost together than one between them is.
+proof fn middle_is_best(sorted: [Int], middle: Int, other: Int) {
+  require sorted.is_sorted(), sorted.size == 0 or middle == sorted[sorted.size / 2]
+  claim spread(sorted, middle) <= spread(sorted, other)
+
+  if sorted.size >= 2 {
+    inner = sorted[1..sorted.size - 1]
+    middle_is_best(inner, middle, other)
+    prove sorted == [sorted[0]] + inner + [sorted[sorted.size - 1]]
+  }
 }

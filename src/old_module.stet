@@ -20,9 +20,20 @@ pub port OldModule {
     require stations.size > 0
 }
 
+// What the predictor has to answer: distance over speed, rounded down.
+pub spec fn travel_ms(from: Point, to: Point, speed: Speed) -> Int {
+  claim result >= 0
+  claim result * speed * (result * speed) <= square_distance(from, to) * 1_000_000
+  claim square_distance(from, to) * 1_000_000 < (result + 1) * speed * ((result + 1) * speed)
+
+  (square_distance(from, to) * 1_000_000 / (speed * speed)).isqrt()
+}
+
 // Whether a wave reaches the ray's end during the millisecond that begins at `ms`. A speed times a
 // number of milliseconds is a number of millimetres, and comparing squares avoids a root.
 pub fn is_travel_time(ms: TravelTime, ray: Ray, speed: Speed) -> Bool {
+  claim result == (ms == travel_ms(ray.from, ray.to, speed))
+
   before = i128(ms * speed)
   after = i128((ms + 1) * speed)
   before * before <= i128(square_distance(ray.from, ray.to)) * 1_000_000 < after * after

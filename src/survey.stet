@@ -13,11 +13,19 @@ pub data Station { place: Point, arrival: Arrival }
 
 // Only a Survey can be searched, so nothing is located from too few stations.
 pub type Survey { pub readonly stations: List<Station>, pub readonly speed: Speed }
+  claim @stations.size >= 4 and place_count(@stations) >= 4
+
+spec fn place_count(stations: [Station]) -> Int {
+  Set.of(stations.map(station => station.place)).size
+}
 
 pub data TooFewStations { places: Int }
 
 // Stations in the same place count once, since they can't tell two locations apart.
 pub fn Survey.new(take stations: List<Station>, speed: Speed) -> Survey {
+  claim fails == (place_count(old stations) < 4)
+  claim if succeeds { result.stations == old stations and result.speed == speed }
+
   places = Set.of(stations.map(station => station.place)).size
   if places < min_stations { fail TooFewStations { places } }
   Survey { stations, speed }
