@@ -7,8 +7,12 @@
 //
 // The slopes are added up before that corner is chosen, so they can cancel. That matters when the
 // schools are close together: moving the quake then changes all their travel times alike.
+import ./fit { implied_start, total_error }
 import ./ground { Grid, Point, Speed, square_distance }
+import ./old_module { travel_ms }
 import ./survey { Station, Survey }
+
+part proofs/bound
 
 // A slope of 1. It's more than the sides of any block added together, so that rounding a slope
 // costs less than a metre.
@@ -23,6 +27,12 @@ data Slope { east: Int, north: Int, down: Int }
 data View { station: Station, slope: Slope, earliest: Int, latest: Int }
 
 fn view(station: Station, speed: Speed, middle: Point, square_radius: Int) -> View {
+  require square_radius >= 0
+  claim result.station == station
+  claim every point: Point {
+    if square_distance(point, middle) <= square_radius { result.holds_at(point, speed, middle) }
+  }
+
   east = middle.east - station.place.east
   north = middle.north - station.place.north
   down = middle.depth - station.place.depth
@@ -39,6 +49,16 @@ fn view(station: Station, speed: Speed, middle: Point, square_radius: Int) -> Vi
   // 1 millisecond covers the predictor's.
   near = (slope.east * east + slope.north * north + slope.down * down) / unit
   far = length + square_radius / (2 * length) + 2
+  prove square_distance(middle, station.place) <= length * length
+  prove every point: Point {
+    if square_distance(point, middle) <= square_radius {
+      is_between(station.place, speed, middle, point, slope, near, far)
+    }
+  } by {
+    not_nearer(station.place, speed, middle, point, length, slope, near)
+    not_farther(station.place, speed, middle, point, length, slope, square_radius)
+  }
+
   View {
     station,
     slope,
@@ -49,10 +69,15 @@ fn view(station: Station, speed: Speed, middle: Point, square_radius: Int) -> Vi
 
 // No point of the block scores less than this. It's negative if the block is too large to judge.
 pub fn least_score(tremor: Survey, block: Grid) -> Int {
+  claim every point: Point, start: Int {
+    if block.has(point) { result <= total_error(tremor, point, start) }
+  }
+
   middle = block.middle()
   corner = block.farthest(middle)
   square_radius = square_distance(corner, middle)
   var views = tremor.stations.map(station => view(station, tremor.speed, middle, square_radius))
+  spec unsorted = views
 
   // Any two halves give a true bound, and this order gives the best one near the middle.
   views.sort_by(seen => seen.latest)
@@ -64,13 +89,38 @@ pub fn least_score(tremor: Survey, block: Grid) -> Int {
   east = late.sum(seen => seen.slope.east) - early.sum(seen => seen.slope.east)
   north = late.sum(seen => seen.slope.north) - early.sum(seen => seen.slope.north)
   down = late.sum(seen => seen.slope.down) - early.sum(seen => seen.slope.down)
-  fall = greatest_fall(east, corner.east - middle.east)
-    + greatest_fall(north, corner.north - middle.north)
-    + greatest_fall(down, corner.depth - middle.depth)
+  fall_east = greatest_fall(east, corner.east - middle.east)
+  fall_north = greatest_fall(north, corner.north - middle.north)
+  fall_down = greatest_fall(down, corner.depth - middle.depth)
+  fall = fall_east + fall_north + fall_down
+  prove every point: Point, start: Int {
+    if block.has(point) {
+      at_middle - fall <= total_error(tremor, point, start) * tremor.speed
+    }
+  } by {
+    if block.has(point) {
+      prove every seen in views { seen.holds_at(point, tremor.speed, middle) }
+      halves_apart(views, half, tremor.speed, middle, point, start)
+      prove errors(views, tremor.speed, point, start) == total_error(tremor, point, start) by {
+        same_errors(tremor, unsorted, views, point, start)
+      }
+
+      prove 1000 * east * (point.east - middle.east) <= unit * fall_east
+      prove 1000 * north * (point.north - middle.north) <= unit * fall_north
+      prove 1000 * down * (point.depth - middle.depth) <= unit * fall_down
+    }
+  }
+
   (at_middle - fall).ceil_div(tremor.speed)
 }
 
 // How many millimetres a slope can fall within so many metres either way, rounded up.
 fn greatest_fall(slope: Int, metres: Int) -> Int {
+  claim every offset: Int {
+    if offset.abs() <= metres.abs() { 1000 * slope * offset <= unit * result }
+  } by {
+    product_grows(slope.abs(), offset.abs(), slope.abs(), metres.abs())
+  }
+
   Int(i128(slope.abs()) * i128(metres.abs() * 1000) / unit) + 1
 }

@@ -56,15 +56,50 @@ pub fn Grid.middle(self) -> Point {
 }
 
 fn Axis.farthest(self, from: Metres) -> Metres {
+  claim every at: Metres {
+    if @has(at) { (at - from).abs() <= (result - from).abs() }
+  }
+
   if from - @first >= @last - from { @first } else { @last }
 }
 
 pub fn Grid.farthest(self, from: Point) -> Point {
+  claim every point: Point {
+    if @has(point) { is_no_farther(point, result, from) }
+  }
+
+  claim every point: Point {
+    if @has(point) {
+      square_distance(point, from) <= square_distance(result, from)
+    }
+  } by {
+    no_farther_in_all(point, result, from)
+  }
+
   Point {
     east: @east.farthest(from.east),
     north: @north.farthest(from.north),
     depth: @depth.farthest(from.depth),
   }
+}
+
+// Along each axis, `a` is no farther from `from` than `b` is.
+pub spec fn is_no_farther(a: Point, b: Point, from: Point) -> Bool {
+  (a.east - from.east).abs() <= (b.east - from.east).abs()
+    and (a.north - from.north).abs() <= (b.north - from.north).abs()
+    and (a.depth - from.depth).abs() <= (b.depth - from.depth).abs()
+}
+
+proof fn no_farther_in_all(a: Point, b: Point, from: Point) {
+  claim if is_no_farther(a, b, from) { square_distance(a, from) <= square_distance(b, from) }
+
+  square_grows(a.east - from.east, b.east - from.east)
+  square_grows(a.north - from.north, b.north - from.north)
+  square_grows(a.depth - from.depth, b.depth - from.depth)
+}
+
+proof fn square_grows(a: Int, b: Int) {
+  claim if a.abs() <= b.abs() { a * a <= b * b }
 }
 
 pub fn Grid.first(self) -> Point {
