@@ -12,6 +12,8 @@ pub type Speed = Int where 100 <= it <= 20_000
 pub data Point { east: Metres, north: Metres, depth: Metres }
 
 pub fn square_distance(a: Point, b: Point) -> Int {
+  claim result >= 0
+
   east = a.east - b.east
   north = a.north - b.north
   down = a.depth - b.depth
@@ -45,7 +47,19 @@ pub fn Grid.has(self, point: Point) -> Bool {
 }
 
 pub fn Grid.is_on_boundary(self, point: Point) -> Bool {
+  claim if @has(point) { result == @can_be_left_from(point) }
+
   @east.is_end(point.east) or @north.is_end(point.north) or @depth.is_end(point.depth)
+}
+
+// One step from the point, in one of the six directions, would leave the grid.
+pub spec fn Grid.can_be_left_from(self, point: Point) -> Bool {
+  point.east - @east.step < @east.first
+    or point.east + @east.step > @east.last
+    or point.north - @north.step < @north.first
+    or point.north + @north.step > @north.last
+    or point.depth - @depth.step < @depth.first
+    or point.depth + @depth.step > @depth.last
 }
 
 fn Axis.middle(self) -> Metres { (@first + @last) / 2 }
@@ -110,8 +124,18 @@ fn Grid.last(self) -> Point {
   Point { east: @east.last, north: @north.last, depth: @depth.last }
 }
 
+pub spec fn Grid.holds(self, block: Grid) -> Bool {
+  every point: Point {
+    if block.has(point) { @has(point) }
+  }
+}
+
 // Whether a block, which is part of this grid, has any point on the grid's boundary.
 pub fn Grid.has_boundary_in(self, block: Grid) -> Bool {
+  claim every point: Point {
+    if @holds(block) and block.has(point) and @is_on_boundary(point) { result }
+  }
+
   @is_on_boundary(block.first()) or @is_on_boundary(block.last())
 }
 
@@ -119,13 +143,25 @@ fn Axis.length(self) -> Int { @last - @first }
 
 fn Axis.halves(self) -> (Axis, Axis) {
   require @first < @last
+  claim every at: Metres { @has(at) == (result.0.has(at) or result.1.has(at)) }
+  claim result.0.length() < @length() and result.1.length() < @length()
 
   cut = @first + @length() / @step / 2 * @step
   (Axis { ..self, last: cut }, Axis { ..self, first: cut + @step })
 }
 
+pub spec fn Grid.extent(self) -> Int { @east.length() + @north.length() + @depth.length() }
+
 // Cuts the grid across its longest side. Returns none if it's a single point.
 pub fn Grid.halves(self) -> (Grid, Grid)? {
+  claim if result is some((low, high)) {
+    low.extent() < @extent()
+      and high.extent() < @extent()
+      and every point: Point { @has(point) == (low.has(point) or high.has(point)) }
+  } else {
+    every point: Point { @has(point) == (point == @first()) }
+  }
+
   longest = max(@east.length(), max(@north.length(), @depth.length()))
   if longest == 0 { return none }
 

@@ -1,6 +1,6 @@
 // Finds the best fit by halving blocks of ground, and discarding those that can't win.
 import ./bound
-import ./fit { Fit }
+import ./fit { Fit, total_error }
 import ./ground { Grid, Point, Radius, square_distance }
 import ./survey { Survey }
 
@@ -15,8 +15,42 @@ pub data Location {
 
 // A point is distant if it's at least `distant` metres from the best fit.
 pub fn locate(tremor: Survey, grid: Grid, distant: Radius, margin: Margin) -> Location {
+  // The best fit is a point of the grid, and no point does better, whenever the quake began.
+  claim grid.has(result.best.point) and result.best.is_true(tremor)
+  claim every point: Point, start: Int {
+    if grid.has(point) { result.best.score <= total_error(tremor, point, start) }
+  }
+
+  // A fit is doubtful if it's on the boundary, and one that isn't beats the whole boundary
+  // outright.
+  claim result.is_doubtful == grid.can_be_left_from(result.best.point)
+  claim every point: Point, start: Int {
+    if not result.is_doubtful and grid.has(point) and grid.can_be_left_from(point) {
+      result.best.score < total_error(tremor, point, start)
+    }
+  }
+
+  // A rival is distant and almost as good.
+  claim if result.rival is some(rival) {
+    grid.has(rival.point)
+      and rival.is_true(tremor)
+      and square_distance(rival.point, result.best.point) >= distant * distant
+      and rival.score <= result.best.score + margin * tremor.stations.size
+  }
+
+  // No distant point that's almost as good goes unreported, unless one at least as good is
+  // reported.
+  claim every point: Point, start: Int {
+    if grid.has(point)
+        and square_distance(point, result.best.point) >= distant * distant
+        and total_error(tremor, point, start) <= result.best.score + margin * tremor.stations.size {
+      result.rival is some(rival) and rival.score <= total_error(tremor, point, start)
+    }
+  }
+
   corner = fit.at(tremor, grid.first())
   everywhere = Region { grid, hole: corner.point, radius: 0 }
+  prove every point: Point { everywhere.has(point) == grid.has(point) }
   best = best_fit(tremor, everywhere, corner.score) else panic("the corner itself would do")
 
   far_away = Region { grid, hole: best.point, radius: distant }
@@ -26,6 +60,10 @@ pub fn locate(tremor: Survey, grid: Grid, distant: Radius, margin: Margin) -> Lo
 
 // The points of a grid, apart from those that are less than `radius` from `hole`.
 data Region { grid: Grid, hole: Point, radius: Radius }
+
+spec fn Region.has(self, point: Point) -> Bool {
+  @grid.has(point) and square_distance(point, @hole) >= @radius * @radius
+}
 
 fn Region.may_overlap(self, block: Grid) -> Bool {
   square_distance(block.farthest(@hole), @hole) >= @radius * @radius
@@ -39,8 +77,34 @@ fn rank(score: Int, is_on_boundary: Bool) -> Int {
 // The best fit so far, and the rank that a point has to beat.
 data Leader { fit: Fit?, rank: Int }
 
+spec fn rank_of(tremor: Survey, region: Region, point: Point, start: Int) -> Int {
+  2 * total_error(tremor, point, start) + if region.grid.is_on_boundary(point) { 0 } else { 1 }
+}
+
+// Any fit that the leader has is a true one from the region, and has the leader's rank.
+spec fn Leader.is_sound(self, tremor: Survey, region: Region) -> Bool {
+  if @fit is some(best) {
+    region.has(best.point)
+      and best.is_true(tremor)
+      and @rank == rank_of(tremor, region, best.point, best.start)
+  } else {
+    true
+  }
+}
+
 // Returns none if every point of the region scores more than `max_score`.
 fn best_fit(tremor: Survey, region: Region, max_score: Int) -> Fit? {
+  claim if result is some(best) {
+    region.has(best.point) and best.is_true(tremor) and best.score <= max_score
+  }
+
+  claim every point: Point, start: Int {
+    if region.has(point) and total_error(tremor, point, start) <= max_score {
+      result is some(best)
+        and rank_of(tremor, region, best.point, best.start) <= rank_of(tremor, region, point, start)
+    }
+  }
+
   var leader = Leader { fit: none, rank: rank(max_score + 1, true) }
   explore(tremor, region, region.grid, edit leader)
   leader.fit
@@ -48,6 +112,17 @@ fn best_fit(tremor: Survey, region: Region, max_score: Int) -> Fit? {
 
 // This goes depth first, so it needs next to no memory, however large the grid is.
 fn explore(tremor: Survey, region: Region, block: Grid, edit leader: Leader) {
+  proved require region.grid.holds(block), leader.is_sound(tremor, region)
+  claim leader.is_sound(tremor, region)
+  claim leader == old leader or (leader.fit is not none and leader.rank < old leader.rank)
+  claim every point: Point, start: Int {
+    if block.has(point) and region.has(point) {
+      leader.rank <= rank_of(tremor, region, point, start)
+    }
+  }
+
+  decreases block.extent()
+
   if not region.may_overlap(block) { return }
 
   some((low, high)) = block.halves() else {
