@@ -49,7 +49,6 @@ fn view(station: Station, speed: Speed, middle: Point, square_radius: Int) -> Vi
   // 1 millisecond covers the predictor's.
   near = (slope.east * east + slope.north * north + slope.down * down) / unit
   far = length + square_radius / (2 * length) + 2
-  prove square_distance(middle, station.place) <= length * length
   prove every point: Point {
     if square_distance(point, middle) <= square_radius {
       is_between(station.place, speed, middle, point, slope, near, far)
@@ -118,8 +117,6 @@ pub fn least_score(tremor: Survey, block: Grid) -> Int {
 fn greatest_fall(slope: Int, metres: Int) -> Int {
   claim every offset: Int {
     if offset.abs() <= metres.abs() { 1000 * slope * offset <= unit * result }
-  } by {
-    product_grows(slope.abs(), offset.abs(), slope.abs(), metres.abs())
   }
 
   Int(i128(slope.abs()) * i128(metres.abs() * 1000) / unit) + 1

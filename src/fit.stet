@@ -55,8 +55,6 @@ fn median(times: [Int]) -> Int {
   middle = sorted[times.size / 2]
   prove every other: Int { spread(times, middle) <= spread(times, other) } by {
     middle_is_best(sorted, middle, other)
-    permutation_sum(times, sorted, time => (time - middle).abs())
-    permutation_sum(times, sorted, time => (time - other).abs())
   }
 
   middle

@@ -109,7 +109,7 @@ proof fn no_farther_in_all(a: Point, b: Point, from: Point) {
 
   square_grows(a.east - from.east, b.east - from.east)
   square_grows(a.north - from.north, b.north - from.north)
-  square_grows(a.depth - from.depth, b.depth - from.depth)
+  square_grows(a.depth - from.depth, b.depth - from.depth)  // The same goes for all three axes.
 }
 
 proof fn square_grows(a: Int, b: Int) {

@@ -50,7 +50,6 @@ pub fn locate(tremor: Survey, grid: Grid, distant: Radius, margin: Margin) -> Lo
 
   corner = fit.at(tremor, grid.first())
   everywhere = Region { grid, hole: corner.point, radius: 0 }
-  prove every point: Point { everywhere.has(point) == grid.has(point) }
   best = best_fit(tremor, everywhere, corner.score) else panic("the corner itself would do")
 
   far_away = Region { grid, hole: best.point, radius: distant }

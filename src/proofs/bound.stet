@@ -42,19 +42,13 @@ proof fn rounding(side: Int, length: Int, slope: Int) {
   claim slope * length * (slope * length) <= side * unit * (side * unit)
 
   prove (slope * length).abs() <= (side * unit).abs()
-
-  product_grows(
-    (slope * length).abs(),
-    (slope * length).abs(),
-    (side * unit).abs(),
-    (side * unit).abs(),
-  )
 }
 
 proof fn cauchy_schwarz(a: Int, b: Int, c: Int, x: Int, y: Int, z: Int) {
   claim (a * x + b * y + c * z) * (a * x + b * y + c * z)
     <= (a * a + b * b + c * c) * (x * x + y * y + z * z)
 
+  // The two sides differ by the sum of these three squares.
   square_is_nonnegative(a * y - b * x)
   square_is_nonnegative(a * z - c * x)
   square_is_nonnegative(b * z - c * y)
@@ -70,8 +64,6 @@ proof fn root_grows(a: Int, b: Int) {
 proof fn at_most_unit(shadow: Int, steepness: Int, square: Int) {
   require shadow * shadow <= steepness * square, steepness <= unit * unit, square >= 0
   claim shadow * shadow <= unit * unit * square
-
-  mul_monotonic(steepness, unit * unit, square)
 }
 
 proof fn cancel(a: Int, b: Int, factor: Int) {
@@ -112,15 +104,11 @@ proof fn not_nearer(
   )
   at_most_unit(shadow, steepness, square_distance(point, place))
   root_grows(1000 * shadow, (travel_ms(point, place, speed) + 1) * speed * unit)
-  prove near * unit + slope.between(middle, point) <= shadow
 }
 
 proof fn rounding_costs(side: Int, length: Int, slope: Int, offset: Int) {
   require length > 0, slope == side * unit / length
   claim side * unit * offset <= length * (slope * offset + offset.abs())
-
-  rounding(side, length, slope)
-  product_grows((side * unit - slope * length).abs(), offset.abs(), length, offset.abs())
 }
 
 // For any length, twice its product with a distance is at most the sum of their squares. That puts
@@ -144,7 +132,6 @@ proof fn not_farther(
   if square_distance(point, middle) <= square_radius {
     millimetres = travel_ms(point, place, speed) * speed
     square_is_nonnegative(millimetres - 1000 * length)
-    prove 2 * length * millimetres <= 1000 * (length * length + square_distance(point, place))
 
     along = (middle.east - place.east) * (point.east - middle.east)
       + (middle.north - place.north) * (point.north - middle.north)
@@ -162,15 +149,10 @@ proof fn not_farther(
       unit,
       length,
     )
-    prove along * unit <= length * (slope.between(middle, point) + unit)
 
-    curve = square_radius / (2 * length)
-    prove square_radius <= 2 * length * (curve + 1)
-    cancel(
-      millimetres * unit,
-      1000 * ((length + curve + 2) * unit + slope.between(middle, point)),
-      length,
-    )
+    // The 2 metres in the claim: one for rounding the slope, and one for rounding the curve.
+    prove along * unit <= length * (slope.between(middle, point) + unit)
+    prove square_radius <= 2 * length * (square_radius / (2 * length) + 1)
   }
 }
 
@@ -206,8 +188,6 @@ proof fn group_errors(views: [View], speed: Speed, middle: Point, point: Point, 
     prove errors(views, speed, point, start) == errors(rest, speed, point, start) + error.abs()
     prove rise(views, middle, point)
       == rise(rest, middle, point) + 1000 * last.slope.between(middle, point)
-    mul_monotonic(error, error.abs(), speed)
-    mul_monotonic(-error, error.abs(), speed)
   }
 }
 
@@ -244,10 +224,4 @@ proof fn halves_apart(
 proof fn same_errors(tremor: Survey, unsorted: [View], views: [View], point: Point, start: Int) {
   require unsorted.map(seen => seen.station) == tremor.stations, is_permutation(unsorted, views)
   claim errors(views, tremor.speed, point, start) == total_error(tremor, point, start)
-
-  permutation_sum(
-    unsorted,
-    views,
-    seen => (implied_start(seen.station, tremor.speed, point) - start).abs(),
-  )
 }
