@@ -11,6 +11,8 @@ const doubt = """
   """
 
 pub fn text(read: Readings, grid: Grid, found: Location) -> Text {
+  claim if found.is_doubtful { result.contains(doubt) }
+
   var out = summary(read, grid, found.best)
   if found.is_doubtful { out.add("\n{doubt}\n") }
   out.add("\n{rival_line(found)}\n\n")
