@@ -15,9 +15,10 @@ fn cube(corner: Point, side: Int, step: Int) -> Grid {
 }
 
 test "no point of a block scores less than its bound" (seed: u64) {
-  (tremor, grid) = model.small_world(seed)
-  bound = least_score(tremor, grid)
-  expect model.points(grid).all(point => bound <= model.score(tremor, point))
+  for (tremor, grid) in model.worlds(seed) {
+    bound = least_score(tremor, grid)
+    expect model.points(grid).all(point => bound <= model.score(tremor, point))
+  }
 }
 
 test "the bound of a single point only loses a little to rounding" (seed: u64) {

@@ -1,16 +1,26 @@
 // A slow, plain model of the rules, and made-up quakes to try. It shares no arithmetic with the
 // program or with the C module.
 import random
-import ./ground { Axis, Grid, Point, Speed }
+import ./ground { Axis, Grid, Point, Speed, max_metres }
 import ./survey { Station, Survey }
+
+pub const day_ms = 24 * 60 * 60 * 1000
 
 pub fn square_metres(a: Point, b: Point) -> Int {
   (a.east - b.east).pow(2) + (a.north - b.north).pow(2) + (a.depth - b.depth).pow(2)
 }
 
-// This only has room for points within 3,000 km of each other.
+// Square millimetres overflow an Int, so the root's last three digits are found one at a time.
 pub fn travel_ms(from: Point, to: Point, speed: Speed) -> Int {
-  (square_metres(from, to) * 1_000_000).isqrt() / speed
+  square = square_metres(from, to)
+  var millimetres = i128(square.isqrt() * 1000)
+  for digit in [100, 10, 1] {
+    while (millimetres + digit) * (millimetres + digit) <= i128(square) * 1_000_000 {
+      millimetres += digit
+    }
+  }
+
+  Int(millimetres) / speed
 }
 
 // The best start time leaves one station with no error, so this tries each station's.
@@ -78,3 +88,83 @@ pub fn small_world(seed: u64) -> (Survey, Grid) {
 
   (Survey(stations, speed) catch _ { panic("no two places are as far east") }, grid)
 }
+
+// Both ends are included.
+pub fn between(edit rng: random.Rng, low: Int, high: Int) -> Int { low + rng.below(high - low + 1) }
+
+pub fn one_of<T: Copy>(edit rng: random.Rng, choices: [T]) -> T { choices[rng.below(choices.size)] }
+
+// An axis of so many points, against either edge of the map or anywhere between.
+fn axis_on_map(edit rng: random.Rng, count: Int, step: Int) -> Axis {
+  length = (count - 1) * step
+  anywhere = between(edit rng, -max_metres, max_metres - length)
+  first = one_of(edit rng, [-max_metres, max_metres - length, anywhere, anywhere, -length / 2])
+  Axis { first, last: first + length, step }
+}
+
+fn near(edit rng: random.Rng, axis: Axis, reach: Int) -> Int {
+  between(edit rng, max(axis.first - reach, -max_metres), min(axis.last + reach, max_metres))
+}
+
+// A box, a sheet or a needle of at most `max_points` points, with a step of up to 100 km.
+pub fn wide_grid(edit rng: random.Rng, max_points: Int) -> Grid {
+  side = max_points.isqrt().isqrt()
+  var counts = [between(edit rng, 1, 2 * side), between(edit rng, 1, 3 * side), 0]
+  room = max_points / (counts[0] * counts[1])
+  counts[2] = between(edit rng, room / 4 + 1, room)
+  rng.shuffle(edit counts)
+
+  largest_step = min(one_of(edit rng, [10, 1000, 1000, 100_000]), max_metres / counts.sum())
+  step = between(edit rng, 1, largest_step)
+  top = one_of(edit rng, [0, step - 1])
+  Grid {
+    east: axis_on_map(edit rng, counts[0], step),
+    north: axis_on_map(edit rng, counts[1], step),
+    depth: Axis { first: top, last: top + (counts[2] - 1) * step, step },
+  }
+}
+
+// What up to 60 stations saw of a quake in or just outside the grid. They're above it, around it or
+// all over the map. Some share a place, and a few have clocks that are hours out.
+pub fn wide_stations(edit rng: random.Rng, grid: Grid, speed: Speed) -> List<Station> {
+  step = grid.east.step
+  reach = one_of(edit rng, [3 * step, 30 * step, 30 * step, 2 * max_metres])
+  noise = one_of(edit rng, [1, 3, 30, 1000])
+  source = Point {
+    east: near(edit rng, grid.east, step),
+    north: near(edit rng, grid.north, step),
+    depth: near(edit rng, grid.depth, 0),
+  }
+
+  most = one_of(edit rng, [4, 12, 60])
+  count = between(edit rng, 4, most)
+  var places = List<Point>()
+  while places.size < count or Set.of(places).size < 4 {
+    east = near(edit rng, grid.east, reach)
+    north = near(edit rng, grid.north, reach)
+    is_shared = places.size > 0 and rng.below(8) == 0
+    places.push(if is_shared { one_of(edit rng, places) } else { Point { east, north, depth: 0 } })
+  }
+
+  places.map(place => {
+    late = rng.below(if rng.below(30) == 0 { day_ms } else { noise })
+    Station { place, arrival: min(travel_ms(source, place, speed) + late, day_ms) }
+  })
+}
+
+pub fn any_speed(edit rng: random.Rng) -> Speed {
+  usual = between(edit rng, 100, 20_000)
+  one_of(edit rng, [100, 20_000, usual, usual, usual])
+}
+
+// Unlike a small world, this can be anywhere on the map, and has any step and speed.
+pub fn wide_world(seed: u64, max_points: Int) -> (Survey, Grid) {
+  var rng = random.new(seed)
+  grid = wide_grid(edit rng, max_points)
+  speed = any_speed(edit rng)
+  stations = wide_stations(edit rng, grid, speed)
+  (Survey(stations, speed) catch _ { panic("there are four places") }, grid)
+}
+
+// A world of each kind, both small enough for the model to score every point.
+pub fn worlds(seed: u64) -> List<(Survey, Grid)> { [small_world(seed), wide_world(seed, 200)] }

@@ -34,14 +34,16 @@ test "a distance just short of a whole millisecond is rounded down" {
 
 test "the check accepts the predicted time and neither of its neighbours" (ray: Ray, speed: Speed) {
   ms = OldModule.travel_times([ray], speed)[0]
+  expect ms == model.travel_ms(ray.from, ray.to, speed)
   expect is_travel_time(ms, ray, speed)
   expect not is_travel_time(ms + 1, ray, speed)
   expect ms == 0 or not is_travel_time(ms - 1, ray, speed)
 }
 
 test "the old search finds a point with the model's least score" (seed: u64) {
-  (tremor, grid) = model.small_world(seed)
-  found = OldModule.search(tremor.stations, tremor.speed, grid)
-  expect grid.has(found.point) and found.score == model.score(tremor, found.point)
-  expect model.points(grid).all(point => found.score <= model.score(tremor, point))
+  for (tremor, grid) in model.worlds(seed) {
+    found = OldModule.search(tremor.stations, tremor.speed, grid)
+    expect grid.has(found.point) and found.score == model.score(tremor, found.point)
+    expect model.points(grid).all(point => found.score <= model.score(tremor, point))
+  }
 }

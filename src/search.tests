@@ -26,6 +26,14 @@ test "the best score is the old search's" (seeds: [u64; 8]) {
   }
 }
 
+// The runner keeps every call of the C module, so far larger grids are left to test/compare.sh.
+test "the best score is the old search's anywhere on the map" (seed: u64) {
+  (tremor, grid) = model.wide_world(seed, 4000)
+  best = locate(tremor, grid, 1, 0).best
+  expect best.score == OldModule.search(tremor.stations, tremor.speed, grid).score
+  expect grid.has(best.point) and best.score == model.score(tremor, best.point)
+}
+
 test "the fit is doubtful just when a point with the best score is on the boundary" (seed: u64) {
   (tremor, grid) = model.small_world(seed)
   found = locate(tremor, grid, 1, 0)
