@@ -1,4 +1,5 @@
 // Places in the ground, on a flat map that all the schools share. Lengths are in metres.
+import ./geometry { is_in_grid, is_on_axis, is_step, square_metres }
 
 // The range is that of any national or UTM map, and keeps squared distances inside an Int.
 pub const max_metres = 10_000_000
@@ -13,6 +14,7 @@ pub data Point { east: Metres, north: Metres, depth: Metres }
 
 pub fn square_distance(a: Point, b: Point) -> Int {
   claim result >= 0
+  claim result == square_metres(a, b)
 
   east = a.east - b.east
   north = a.north - b.north
@@ -29,13 +31,19 @@ pub data Axis { first: Metres, last: Metres, step: Step }
 // Starts at `first`, and takes as many steps as it can without passing `limit`.
 pub fn Axis.covering(first: Metres, limit: Metres, step: Step) -> Axis {
   require first <= limit
+  claim result.step == step
+  claim every at: Metres { is_on_axis(at, result) == is_step(at, first, limit, step) }
 
   Axis { first, last: first + (limit - first) / step * step, step }
 }
 
 pub fn Axis.count(self) -> Int { (@last - @first) / @step + 1 }
 
-pub fn Axis.has(self, at: Metres) -> Bool { @first <= at <= @last and (at - @first) % @step == 0 }
+pub fn Axis.has(self, at: Metres) -> Bool {
+  claim result == is_on_axis(at, self)
+
+  @first <= at <= @last and (at - @first) % @step == 0
+}
 
 pub fn Axis.is_end(self, at: Metres) -> Bool { at == @first or at == @last }
 
@@ -43,6 +51,8 @@ pub fn Axis.is_end(self, at: Metres) -> Bool { at == @first or at == @last }
 pub data Grid { east: Axis, north: Axis, depth: Axis }
 
 pub fn Grid.has(self, point: Point) -> Bool {
+  claim result == is_in_grid(point, self)
+
   @east.has(point.east) and @north.has(point.north) and @depth.has(point.depth)
 }
 
@@ -150,7 +160,9 @@ fn Axis.halves(self) -> (Axis, Axis) {
   (Axis { ..self, last: cut }, Axis { ..self, first: cut + @step })
 }
 
-pub spec fn Grid.extent(self) -> Int { @east.length() + @north.length() + @depth.length() }
+pub spec fn Grid.extent(self) -> Int {
+  @east.last - @east.first + @north.last - @north.first + @depth.last - @depth.first
+}
 
 // Cuts the grid across its longest side. Returns none if it's a single point.
 pub fn Grid.halves(self) -> (Grid, Grid)? {

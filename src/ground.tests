@@ -1,3 +1,8 @@
+test "a distance is a straight line, which includes depth" {
+  from = Point { east: 500_000, north: -20, depth: 1 }
+  expect square_distance(from, Point { east: 500_002, north: -23, depth: 7 }) == 7 * 7
+}
+
 test "an axis stops at the last step that fits" {
   expect Axis.covering(-1000, 1400, 500) == Axis { first: -1000, last: 1000, step: 500 }
   expect Axis.covering(-1000, 1500, 500).count() == 6

@@ -1,4 +1,5 @@
 // The schools' old C module, which is in legacy/. old_module.c answers the port.
+import ./geometry { square_metres }
 import ./ground { Grid, Point, Speed, square_distance }
 import ./survey { Station }
 
@@ -23,10 +24,10 @@ pub port OldModule {
 // What the predictor has to answer: distance over speed, rounded down.
 pub spec fn travel_ms(from: Point, to: Point, speed: Speed) -> Int {
   claim result >= 0
-  claim result * speed * (result * speed) <= square_distance(from, to) * 1_000_000
-  claim square_distance(from, to) * 1_000_000 < (result + 1) * speed * ((result + 1) * speed)
+  claim result * speed * (result * speed) <= square_metres(from, to) * 1_000_000
+  claim square_metres(from, to) * 1_000_000 < (result + 1) * speed * ((result + 1) * speed)
 
-  (square_distance(from, to) * 1_000_000 / (speed * speed)).isqrt()
+  (square_metres(from, to) * 1_000_000 / (speed * speed)).isqrt()
 }
 
 // Whether a wave reaches the ray's end during the millisecond that begins at `ms`. A speed times a

@@ -1,6 +1,7 @@
 // Finds the best fit by halving blocks of ground, and discarding those that can't win.
 import ./bound
 import ./fit { Fit, total_error }
+import ./geometry { is_in_grid, square_metres }
 import ./ground { Grid, Point, Radius, square_distance }
 import ./survey { Survey }
 
@@ -16,33 +17,33 @@ pub data Location {
 // A point is distant if it's at least `distant` metres from the best fit.
 pub fn locate(tremor: Survey, grid: Grid, distant: Radius, margin: Margin) -> Location {
   // The best fit is a point of the grid, and no point does better, whenever the quake began.
-  claim grid.has(result.best.point) and result.best.is_true(tremor)
+  claim is_in_grid(result.best.point, grid) and result.best.is_true(tremor)
   claim every point: Point, start: Int {
-    if grid.has(point) { result.best.score <= total_error(tremor, point, start) }
+    if is_in_grid(point, grid) { result.best.score <= total_error(tremor, point, start) }
   }
 
   // A fit is doubtful if it's on the boundary, and one that isn't beats the whole boundary
   // outright.
   claim result.is_doubtful == grid.can_be_left_from(result.best.point)
   claim every point: Point, start: Int {
-    if not result.is_doubtful and grid.has(point) and grid.can_be_left_from(point) {
+    if not result.is_doubtful and is_in_grid(point, grid) and grid.can_be_left_from(point) {
       result.best.score < total_error(tremor, point, start)
     }
   }
 
   // A rival is distant and almost as good.
   claim if result.rival is some(rival) {
-    grid.has(rival.point)
+    is_in_grid(rival.point, grid)
       and rival.is_true(tremor)
-      and square_distance(rival.point, result.best.point) >= distant * distant
+      and square_metres(rival.point, result.best.point) >= distant * distant
       and rival.score <= result.best.score + margin * tremor.stations.size
   }
 
   // No distant point that's almost as good goes unreported, unless one at least as good is
   // reported.
   claim every point: Point, start: Int {
-    if grid.has(point)
-        and square_distance(point, result.best.point) >= distant * distant
+    if is_in_grid(point, grid)
+        and square_metres(point, result.best.point) >= distant * distant
         and total_error(tremor, point, start) <= result.best.score + margin * tremor.stations.size {
       result.rival is some(rival) and rival.score <= total_error(tremor, point, start)
     }
