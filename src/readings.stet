@@ -8,7 +8,7 @@ pub type Km = Decimal(3)
 
 pub type MapKm = Km where -10_000 <= it <= 10_000, "must be from -10000 to 10000 km"
 
-data Row { school: Text, east_km: MapKm, north_km: MapKm, arrival: Moment }
+pub data Row { school: Text, east_km: MapKm, north_km: MapKm, arrival: Moment }
 
 Row is csv.Csv
 
@@ -18,19 +18,73 @@ pub data Readings { schools: List<Text>, first_arrival: Moment, tremor: Survey }
 // Either school may have the wrong date.
 pub data TooFarApart { first: Text, later: Text }
 
+// Which rows a text has. This is the CSV library's work, and the proofs take it on trust.
+pub fn rows_of(text: Str) -> List<Row> {
+  csv.decode<Row>(text, ',', csv.RecordOptions { trim_cells: true })
+}
+
+// There's a station for each row, in order, with that row's name, place and time.
+pub spec fn Readings.are_from(self, rows: [Row]) -> Bool {
+  @schools == rows.map(row => row.school)
+    and @tremor.stations.map(station => station.place) == rows.map(row => row.place())
+    and @tremor.stations.size == rows.size
+    and every i, row in rows {
+      @first_arrival.ms() + @tremor.stations[i].arrival == row.arrival.ms()
+    }
+}
+
+spec fn Row.place(self) -> Point {
+  Point { east: @east_km.units, north: @north_km.units, depth: 0 }
+}
+
+pub spec fn place_count(rows: [Row]) -> Int { SpecSet.of(rows.map(row => row.place())).size() }
+
+pub spec fn are_within_a_day(rows: [Row]) -> Bool {
+  every early in rows {
+    every late in rows {
+      late.arrival.ms() - early.arrival.ms() <= 24 * 60 * 60 * 1000
+    }
+  }
+}
+
 pub fn parse(text: Str, speed: Speed) -> Readings {
-  rows = csv.decode<Row>(text, ',', csv.RecordOptions { trim_cells: true })
+  claim if succeeds { rows_of(text) returns rows and result.are_from(rows) }
+  claim if succeeds { result.tremor.speed == speed }
+
+  // Rows that can be read are only refused for these two reasons.
+  claim if rows_of(text) returns rows {
+    if not are_within_a_day(rows) {
+      fails TooFarApart
+    } else if place_count(rows) < 4 {
+      fails survey.TooFewStations
+    } else {
+      succeeds
+    }
+  } else {
+    fails csv.ParseError or fails csv.RecordError
+  }
+
+  rows = rows_of(text)
   first = rows.min_by(row => row.arrival) else fail survey.TooFewStations { places: 0 }
   first_ms = first.arrival.ms()
+  prove every row in rows { first_ms <= row.arrival.ms() }
 
   var stations = List<Station>()
-  for row in rows {
+  for at, row in rows {
+    invariant stations.size == at
+    invariant every i in 0..at {
+      stations[i].place == rows[i].place()
+        and stations[i].arrival == rows[i].arrival.ms() - first_ms
+    }
+
     arrival = Arrival.of(row.arrival.ms() - first_ms)
       else fail TooFarApart { first: first.school, later: row.school }
     place = Point { east: row.east_km.units, north: row.north_km.units, depth: 0 }
     stations.push(Station { place, arrival })
   }
 
+  prove stations.map(station => station.place) == rows.map(row => row.place())
+  prove are_within_a_day(rows)
   Readings {
     schools: rows.map(row => row.school),
     first_arrival: Moment.from_ms(first_ms),

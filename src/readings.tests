@@ -18,6 +18,20 @@ test "arrivals count from the first, across midnight and time zones" {
     == [(0, 0), (1500, -2250), (10_000_000, 1), (-10_000_000, 3000)]
 }
 
+test "every row is kept, in order, even one that repeats another" {
+  read = with_row("Ash,0,0,2027-01-06T00:00:00.250Z\n\nAsh,7,0,2027-01-06T00:00:00Z")
+  expect read.schools == ["Ash", "Birch, Upper", "Cedar", "Ash", "Ash"]
+  expect read.tremor.stations.map(station => (station.place.east, station.arrival))
+    == [(0, 350), (1500, 0), (10_000_000, 1100), (0, 350), (7000, 100)]
+}
+
+test "a blank row is skipped, but one with too few or too many cells is refused" {
+  fourth = "Dale,1,3,2027-01-06T00:00:00Z"
+  expect with_row("{fourth}\n,,,").schools.size == 4
+  fifth = each("Elm", "Elm,1,3", "Elm,,,", "Elm,1,5,3,2027-01-06T00:00:00Z")
+  expect with_row("{fourth}\n{fifth}") fails _
+}
+
 test "too few schools are refused" {
   expect parse(three_schools, 6000) fails survey.TooFewStations { places: 3 }
   expect parse("school,east_km,north_km,arrival\n", 6000) fails survey.TooFewStations { places: 0 }

@@ -16,7 +16,7 @@ pub type Survey { pub readonly stations: List<Station>, pub readonly speed: Spee
   claim @stations.size >= 4 and place_count(@stations) >= 4
 
 spec fn place_count(stations: [Station]) -> Int {
-  Set.of(stations.map(station => station.place)).size
+  SpecSet.of(stations.map(station => station.place)).size()
 }
 
 pub data TooFewStations { places: Int }
