@@ -1,4 +1,5 @@
 // Chooses the grid to search.
+import ./geometry { steps_through }
 import ./ground { Axis, Metres, Step, max_metres }
 import ./readings { MapKm }
 
@@ -25,16 +26,48 @@ pub Span is FromText {
   }
 }
 
-pub fn Span.axis(self, step: Step) -> Axis { Axis.covering(@low.units, @high.units, step) }
+pub fn Span.axis(self, step: Step) -> Axis {
+  claim steps_through(result, @low.units, @high.units, step)
+
+  Axis.covering(@low.units, @high.units, step)
+}
+
+// Where the search starts by default: at the last whole kilometre that's 50 km or more before every
+// school, or else at the map's edge.
+spec fn is_default_low(low: Int, schools: [Metres]) -> Bool {
+  low % 1000 == 0
+    and (low == -10_000_000 or every school in schools { school - low >= 50_000 })
+    and any school in schools { school - low < 51_000 }
+}
+
+spec fn is_default_high(high: Int, schools: [Metres]) -> Bool {
+  high % 1000 == 0
+    and (high == 10_000_000 or every school in schools { high - school >= 50_000 })
+    and any school in schools { high - school < 51_000 }
+}
+
+pub spec fn is_asked_for(found: Axis, span: Span?, schools: [Metres], step: Int) -> Bool {
+  if span is some(chosen) {
+    return steps_through(found, chosen.low.units, chosen.high.units, step)
+  }
+
+  any low: Metres, high: Metres {
+    is_default_low(low, schools)
+      and is_default_high(high, schools)
+      and steps_through(found, low, high, step)
+  }
+}
 
 // With no span, the axis covers the schools and a border, out to whole kilometres or the map's
 // edge.
 pub fn axis(span: Span?, schools: [Metres], step: Step) -> Axis {
   require schools.size > 0
+  claim is_asked_for(result, span, schools, step)
 
   if span is some(chosen) { return chosen.axis(step) }
   (some(least), some(most)) = (schools.min(), schools.max()) else panic("there are schools")
-  low = (least - border_metres).floor_div(1000) * 1000
-  high = (most + border_metres).ceil_div(1000) * 1000
-  Axis.covering(max(low, -max_metres), min(high, max_metres), step)
+  low = max((least - border_metres).floor_div(1000) * 1000, -max_metres)
+  high = min((most + border_metres).ceil_div(1000) * 1000, max_metres)
+  prove is_default_low(low, schools) and is_default_high(high, schools)
+  Axis.covering(low, high, step)
 }

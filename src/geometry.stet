@@ -2,7 +2,7 @@
 //
 // The code in ground.stet has its own formulas, and is proved to agree with these. Don't merge the
 // two, or one slip would change both.
-import ./ground { Axis, Grid, Point }
+import ./ground { Axis, Grid, Metres, Point }
 
 pub spec fn square_metres(a: Point, b: Point) -> Int {
   claim result >= 0
@@ -28,12 +28,17 @@ pub proof fn distance_is_straight(a: Point, b: Point) {
 }
 
 // Whole steps from `low` land on this coordinate, without passing `high`.
-pub spec fn is_step(at: Int, low: Int, high: Int, step: Int) -> Bool {
+spec fn is_step(at: Int, low: Int, high: Int, step: Int) -> Bool {
   at <= high and any steps: Int { steps >= 0 and at == low + steps * step }
 }
 
 pub spec fn is_on_axis(at: Int, axis: Axis) -> Bool {
   is_step(at, axis.first, axis.last, axis.step)
+}
+
+// The axis has every whole step from `low` that doesn't pass `high`, and nothing else.
+pub spec fn steps_through(axis: Axis, low: Int, high: Int, step: Int) -> Bool {
+  axis.step == step and every at: Metres { is_on_axis(at, axis) == is_step(at, low, high, step) }
 }
 
 pub spec fn is_in_grid(point: Point, grid: Grid) -> Bool {

@@ -1,5 +1,5 @@
 // Places in the ground, on a flat map that all the schools share. Lengths are in metres.
-import ./geometry { is_in_grid, is_on_axis, is_step, square_metres }
+import ./geometry { is_in_grid, is_on_axis, square_metres, steps_through }
 
 // The range is that of any national or UTM map, and keeps squared distances inside an Int.
 pub const max_metres = 10_000_000
@@ -31,8 +31,7 @@ pub data Axis { first: Metres, last: Metres, step: Step }
 // Starts at `first`, and takes as many steps as it can without passing `limit`.
 pub fn Axis.covering(first: Metres, limit: Metres, step: Step) -> Axis {
   require first <= limit
-  claim result.step == step
-  claim every at: Metres { is_on_axis(at, result) == is_step(at, first, limit, step) }
+  claim steps_through(result, first, limit, step)
 
   Axis { first, last: first + (limit - first) / step * step, step }
 }

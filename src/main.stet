@@ -6,6 +6,7 @@ import csv
 import io
 import system
 import ./area { Span }
+import ./geometry
 import ./ground { Grid }
 import ./old_module { OldModule }
 import ./readings { Km, Readings }
@@ -73,7 +74,17 @@ fn read_input(options: Options) -> Readings {
   }
 }
 
+spec fn Options.asks_for(self, grid: Grid, tremor: Survey) -> Bool {
+  easts = tremor.stations.map(station => station.place.east)
+  norths = tremor.stations.map(station => station.place.north)
+  area.is_asked_for(grid.east, @east, easts, @step.units)
+    and area.is_asked_for(grid.north, @north, norths, @step.units)
+    and geometry.steps_through(grid.depth, @depth.low.units, @depth.high.units, @step.units)
+}
+
 fn grid_for(options: Options, tremor: Survey) -> Grid {
+  claim options.asks_for(result, tremor)
+
   step = options.step.units
   Grid {
     east: area.axis(options.east, tremor.stations.map(station => station.place.east), step),

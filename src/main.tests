@@ -55,6 +55,16 @@ test "the options choose the grid, and a fit on its boundary is doubtful" with s
   })
 }
 
+test "an axis that isn't chosen follows the schools in its own direction" with scenarios {
+  with_tool(() => {
+    input = "{exact}\nF,10.2,-20.5,2027-01-06T00:00:04Z"
+    expect run_command("--step 1 --east 0:1", input: input).stdout
+      .contains("east 0 to 1 km, north -71 to 53 km")
+    expect run_command("--step 1 --north 0:1", input: input).stdout
+      .contains("east -53 to 61 km, north 0 to 1 km")
+  })
+}
+
 // 10 km further down, the first school would be 63 ms ahead of the others and not 200 ms.
 test "a rival is shown just when it's distant enough and within the margin" with scenarios {
   with_tool(() => {
