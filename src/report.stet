@@ -3,24 +3,36 @@ import time
 import unicode
 import ./fit { Fit }
 import ./ground { Axis, Grid, Point, square_distance }
-import ./readings { Km, Readings }
+import ./readings { Readings }
 import ./search { Location }
+import ./wording
 
 const doubt = """
   DOUBTFUL: the best fit is on the boundary of the grid, so the quake may lie outside it.
   """
 
 pub fn text(read: Readings, grid: Grid, found: Location) -> Text {
+  require found.best.errors.size == read.schools.size
   claim if found.is_doubtful { result.contains(doubt) }
+
+  // The library lines up the table's columns, and the proof takes that on trust.
+  claim any unicode.format_table(rows, _) returned lines {
+    wording.are_error_rows(rows, read.schools, found.best.errors)
+      and result == wording.findings(read.first_arrival, grid, found) + lines
+  }
 
   var out = summary(read, grid, found.best)
   if found.is_doubtful { out.add("\n{doubt}\n") }
   out.add("\n{rival_line(found)}\n\n")
-  out.add(errors_table(read.schools, found.best))
+  prove out == wording.findings(read.first_arrival, grid, found)
+  rows = error_rows(read.schools, found.best.errors)
+  out.add(unicode.format_table(rows, [:left, :right]))
   out
 }
 
 fn summary(read: Readings, grid: Grid, best: Fit) -> Text {
+  claim result == wording.summary(read.first_arrival, grid, best)
+
   """
     Location  {on_map(best.point)}
     Depth     {km(best.point.depth)} km
@@ -32,6 +44,8 @@ fn summary(read: Readings, grid: Grid, best: Fit) -> Text {
 }
 
 fn rival_line(found: Location) -> Text {
+  claim result == wording.rival(found)
+
   rival = found.rival else return "No distant point of the grid fits almost as well."
   away = km(square_distance(rival.point, found.best.point).isqrt())
   """
@@ -40,17 +54,29 @@ fn rival_line(found: Location) -> Text {
     """
 }
 
-fn errors_table(schools: [Text], best: Fit) -> Text {
+fn error_rows(schools: [Text], errors: [Int]) -> List<List<Text>> {
+  require errors.size == schools.size
+  claim wording.are_error_rows(result, schools, errors)
+
   var rows: List<List<Text>> = [["School", "Timing error"]]
-  for i, error in best.errors {
+  for i, error in errors {
     rows.push([schools[i], "{if error > 0 { "+" } else { "" }}{error} ms"])
   }
 
-  unicode.format_table(rows, [:left, :right])
+  rows
 }
 
 fn on_map(point: Point) -> Text { "east {km(point.east)} km, north {km(point.north)} km" }
 
 fn span(axis: Axis) -> Text { "{km(axis.first)} to {km(axis.last)} km" }
 
-fn km(metres: Int) -> Text { Km.units(metres).text().without_trailing_zeros() }
+// `without_trailing_zeros` would be shorter, but nothing can be proved of it.
+fn km(metres: Int) -> Text {
+  claim result == wording.km(metres)
+
+  var fraction = metres.abs() % 1000, places = 3
+  if fraction % 10 == 0 { (fraction, places) = (fraction / 10, 2) }
+  if fraction % 10 == 0 { (fraction, places) = (fraction / 10, 1) }
+  whole = "{if metres < 0 { "-" } else { "" }}{metres.abs() / 1000}"
+  if fraction == 0 { whole } else { "{whole}.{fraction.zero_pad(places)}" }
+}

@@ -1,11 +1,13 @@
 import ./model
+import ./readings { Km }
 
 const place = Point { east: -1500, north: 20_000, depth: 9001 }
+const names: List<Text> = ["Ash", "École Birch", "Cedar", "Dale"]
 const best = Fit { point: place, start: -1250, errors: [0, 120, -7, 0], score: 127 }
 
-fn report_of(found: Location, last_school: Str = "Dale") -> Text {
+fn report_of(found: Location, schools: [Text] = names) -> Text {
   read = Readings {
-    schools: ["Ash", "École Birch", "Cedar", last_school],
+    schools,
     first_arrival: Moment.from_ms(86_400_000),
     tremor: model.felt_at([(0, 0), (1, 0), (2, 0), (3, 0)], place, 6000),
   }
@@ -45,7 +47,33 @@ test "a doubt and a rival are both shown" {
     """)
 }
 
+test "a length is shown exactly, with no zeros at the end" (metres: i32) {
+  for length in [Int(metres), Int(metres) * 10, Int(metres) * 100, Int(metres) * 1000] {
+    expect km(length) == Km.units(length).text().without_trailing_zeros()
+  }
+}
+
+// The proof stops where the library lays the rows out.
+test "any name stays on one line with its own error" (schools: List<(Text, i32)>) {
+  errors = schools.map(school => Int(school.1))
+  found = Location { best: Fit { ..best, errors }, is_doubtful: false, rival: none }
+  lines = report_of(found, schools.map(school => school.0)).lines()
+  expect lines[8].starts_with("School") and lines.size == 9 + schools.size
+  for i, (name, error) in schools {
+    (shown_name, shown_error) = lines[9 + i].trim_suffix(" ms").cut_last(' ')
+    expect shown_error?.to_int() == Int(error)
+    expect shown_name.bytes.filter(is_visible) == name.bytes.filter(is_visible)
+  }
+}
+
+fn is_visible(byte: u8) -> Bool { byte is '!'..='~' }
+
 test "a school's name can't add lines or move the cursor" {
-  shown = report_of(Location { best, is_doubtful: false, rival: none }, "a\nb\u{1b}[2J")
+  shown = report_of(Location { best, is_doubtful: false, rival: none }, [
+    "Ash",
+    "École Birch",
+    "Cedar",
+    "a\nb\u{1b}[2J",
+  ])
   expect shown.lines().size == 13 and not shown.has(0x1b)
 }

@@ -1,0 +1,71 @@
+// What a report has to say. The code in report.stet is proved to write just this.
+import time
+import ./fit { Fit }
+import ./geometry { square_metres }
+import ./ground { Grid }
+import ./search { Location }
+
+// Everything above the table of schools.
+pub spec fn findings(first_arrival: Moment, grid: Grid, found: Location) -> [u8] {
+  summary(first_arrival, grid, found.best) + doubt(found) + "\n" + rival(found) + "\n\n"
+}
+
+pub spec fn summary(first_arrival: Moment, grid: Grid, best: Fit) -> [u8] {
+  "Location  east "
+    + km(best.point.east)
+    + " km, north "
+    + km(best.point.north)
+    + " km\n"
+    + ("Depth     " + km(best.point.depth) + " km\n")
+    + ("Began     " + time.format(first_arrival + Duration.from_ms(best.start)) + "\n")
+    + ("Score     " + signed_decimal(best.score) + " ms of timing error in all\n")
+    + ("Grid      east " + km(grid.east.first) + " to " + km(grid.east.last) + " km")
+    + (", north " + km(grid.north.first) + " to " + km(grid.north.last) + " km")
+    + (", depth " + km(grid.depth.first) + " to " + km(grid.depth.last) + " km")
+    + (", every " + km(grid.east.step) + " km\n")
+}
+
+spec fn doubt(found: Location) -> [u8] {
+  if not found.is_doubtful { return "" }
+  "\nDOUBTFUL: the best fit is on the boundary of the grid, so the quake may lie outside it.\n"
+}
+
+pub spec fn rival(found: Location) -> [u8] {
+  other = found.rival else return "No distant point of the grid fits almost as well."
+  point = other.point
+  ("A location " + km(square_metres(found.best.point, point).isqrt()) + " km away")
+    + (" fits almost as well, with a score of " + signed_decimal(other.score) + " ms:\n")
+    + ("east " + km(point.east) + " km, north " + km(point.north) + " km")
+    + (", depth " + km(point.depth) + " km")
+}
+
+// Below the headings, each school has one row, with its name and then its own error.
+pub spec fn are_error_rows(rows: [List<Text>], schools: [Text], errors: [Int]) -> Bool {
+  errors.size == schools.size
+    and rows.size == 1 + schools.size
+    and rows[0] == ["School", "Timing error"]
+    and every i, school in schools {
+      rows[i + 1].size == 2
+        and rows[i + 1][0] == school
+        and rows[i + 1][1] == signed(errors[i]) + " ms"
+    }
+}
+
+pub spec fn signed(error: Int) -> [u8] {
+  claim parsed_int(result) == some(error)
+
+  if error > 0 { "+" + decimal(error) } else { signed_decimal(error) }
+}
+
+// Kilometres to three places, less the zeros at the end.
+pub spec fn km(metres: Int) -> [u8] {
+  // Nothing else is left off, so no length is rounded.
+  claim any zeros in ["", "0", "00", ".000"] { result + zeros == fixed_point_text(metres, 3) }
+
+  whole = (if metres < 0 { "-" } else { "" }) + decimal(metres.abs() / 1000)
+  rest = metres.abs() % 1000
+  if rest == 0 { return whole }
+  if rest % 100 == 0 { return whole + "." + zero_padded(rest / 100, 1) }
+  if rest % 10 == 0 { return whole + "." + zero_padded(rest / 10, 2) }
+  whole + "." + zero_padded(rest, 3)
+}
