@@ -52,7 +52,35 @@ table Exit    | code: u8 {
 
 type Failure { exit: Exit, message: Text }
 
+// Apart from --help, nothing is read or printed outside the functions whose claims describe it.
+claim never uses files except [read_input]
+claim never uses Stdin except [read_input]
+claim never uses Stdout except [run, cli.read, cli.report]
+
 fn read_input(options: Options) -> Readings {
+  // What's parsed is the whole of the input that was named, at the speed that was chosen.
+  claim before io.reader_or_stdin(path) { path == options.file?.path() }
+  claim io.reader_or_stdin.calls.size == 1 and io.Reader.read_all.calls.size <= 1
+  claim before io.Reader.read_all(input, _) {
+    any io.reader_or_stdin returned opened { identical(input, opened) }
+  }
+
+  claim before readings.parse(text, speed) {
+    speed == options.speed.units and any io.Reader.read_all returned bytes { text == bytes }
+  }
+
+  claim if succeeds { readings.parse returned (result) }
+
+  // Only too few stations are a refusal, and nothing fails without a cause.
+  claim (fails Failure { exit: :refused, .. }) == (readings.parse failed survey.TooFewStations)
+  claim if fails Failure(failure) { failure.exit is :refused | :bad_input }
+  claim if fails {
+    io.reader_or_stdin failed _
+      or io.Reader.read_all failed _
+      or readings.parse failed _
+      or any io.Reader.read_all returned bytes { not is_utf8(bytes) }
+  }
+
   bytes = io.reader_or_stdin(options.file?.path()).read_all() catch e {
     fail Failure { exit: :bad_input, message: "{e}" }
   }
@@ -94,6 +122,15 @@ fn grid_for(options: Options, tremor: Survey) -> Grid {
 }
 
 fn check_score(tremor: Survey, grid: Grid, score: Int) {
+  claim any OldModule.search(stations, speed, searched) returned old_fit {
+    stations == tremor.stations
+      and speed == tremor.speed
+      and searched == grid
+      and succeeds == (old_fit.score == score)
+  }
+
+  claim if fails Failure(failure) { failure.exit is :mismatch }
+
   old_score = OldModule.search(tremor.stations, tremor.speed, grid).score
   if old_score != score {
     fail Failure {
@@ -103,14 +140,52 @@ fn check_score(tremor: Survey, grid: Grid, score: Int) {
   }
 }
 
+const agreement = "\nThe old search, which tried every point, has the same best score.\n"
+
+// The output is this location's report and nothing else, except that --check adds a line once the
+// old search has agreed.
+spec fn is_printed(options: Options, read: Readings, grid: Grid, found: search.Location) -> Bool {
+  any report.text(shown_read, shown_grid, shown) returned text {
+    (shown_read, shown_grid, shown) == (read, grid, found)
+      and if options.check {
+        check_score(read.tremor, grid, found.best.score) returned _
+          and io.printed() == text + agreement
+      } else {
+        io.printed() == text
+      }
+  }
+}
+
 fn run(options: Options) {
+  claim if succeeds {
+    any read_input(given) returned read {
+      any search.locate(tremor, grid, distant, margin) returned found {
+        given == options
+          and tremor == read.tremor
+          and options.asks_for(grid, tremor)
+          and distant == options.distant.units
+          and margin == options.margin
+          and is_printed(options, read, grid, found)
+      }
+    }
+  }
+
+  // It adds no refusal of its own, and prints nothing if the input or the check fails.
+  claim if fails Failure(failure) {
+    if io.write_stdout called {
+      io.write_stdout failed _ and failure.exit is :output_lost
+    } else {
+      io.printed() == "" and (read_input(options) failed (failure) or check_score failed (failure))
+    }
+  }
+
   read = read_input(options)
   grid = grid_for(options, read.tremor)
   found = search.locate(read.tremor, grid, options.distant.units, options.margin)
   var output = report.text(read, grid, found)
   if options.check {
     check_score(read.tremor, grid, found.best.score)
-    output.add("\nThe old search, which tried every point, has the same best score.\n")
+    output.add(agreement)
   }
 
   io.write_stdout(output) catch e {
@@ -119,6 +194,11 @@ fn run(options: Options) {
 }
 
 fn main() -> u8 {
+  claim before run(options) { cli.read<Options> returned (options) and not run called }
+  claim after cli.read<Options> returned _ { run called }
+  claim if run returned _ { result == 0 }
+  claim every run failed failure { result == failure.exit.code and result != 0 }
+
   options = cli.read<Options>("quake") catch e { return cli.report(e) }
   run(options) catch failure {
     return io.report(failure.exit.code, "quake: {system.unquoted_line(failure.message)}")
