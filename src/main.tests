@@ -1,5 +1,6 @@
 // These tests run the real main on a simulated machine.
 import server/scenarios { CommandResult, run_command }
+import ./requests
 
 const example: [u8] = embed "../examples/tremor.csv"
 const header = "school,east_km,north_km,arrival\n"
@@ -43,6 +44,31 @@ test "a quake worked out by hand is found" with scenarios {
         E               0 ms
 
         """,
+    }
+  })
+}
+
+test "the report is the model's, and the score is the old search's" (seed: u64, is_file: Bool)
+    with scenarios {
+  asked = requests.generate(seed)
+  with_tool(() => {
+    scenarios.write_file("asked.csv", asked.csv)
+    ran = if is_file {
+      run_command("asked.csv {asked.arguments}", input: exact)
+    } else {
+      run_command(asked.arguments, input: asked.csv)
+    }
+
+    places = Set.of(asked.stations.map(station => station.place)).size
+    if places < 4 {
+      refusal = "quake: too few stations: {places} of the 4 different places needed\n"
+      expect ran == CommandResult { exit_code: 1, stderr: refusal }
+    } else {
+      expect ran == CommandResult { stdout: asked.expected_report(ran.stdout) }
+
+      // Unlike --check, this gives the old search stations and a grid that the command didn't make.
+      old_score = OldModule.search(asked.stations, asked.speed, asked.grid).score
+      expect ran.stdout.contains("\nScore     {old_score} ms")
     }
   })
 }
