@@ -36,6 +36,11 @@ pub fn at(tremor: Survey, point: Point) -> Fit {
   claim result.point == point and result.is_true(tremor)
   claim every other: Int { result.score <= total_error(tremor, point, other) }
 
+  // Of the start times that tie, it's the latest.
+  claim every other: Int {
+    if other > result.start { result.score < total_error(tremor, point, other) }
+  }
+
   rays = tremor.stations.map(station => Ray { from: point, to: station.place })
   times = OldModule.travel_times(rays, tremor.speed)
   starts = List.filled_by(times.size, i => tremor.stations[i].arrival - times[i])
@@ -46,14 +51,18 @@ pub fn at(tremor: Survey, point: Point) -> Fit {
   Fit { point, start, errors, score: errors.sum(error => error.abs()) }
 }
 
-// No other time has a smaller total distance to these times.
+// No other time has a smaller total distance to these times, and no later one ties.
 fn median(times: [Int]) -> Int {
   require times.size > 0
-  claim every other: Int { spread(times, result) <= spread(times, other) }
+  claim every other: Int {
+    spread(times, result) + Int(other > result) <= spread(times, other)
+  }
 
   sorted = times.sorted()
   middle = sorted[times.size / 2]
-  prove every other: Int { spread(times, middle) <= spread(times, other) } by {
+  prove every other: Int {
+    spread(times, middle) + Int(other > middle) <= spread(times, other)
+  } by {
     middle_is_best(sorted, middle, other)
   }
 
@@ -65,7 +74,7 @@ spec fn spread(times: [Int], from: Int) -> Int { times.sum(time => (time - from)
 // No time is nearer to the two outermost together than one between them is.
 proof fn middle_is_best(sorted: [Int], middle: Int, other: Int) {
   require sorted.is_sorted(), sorted.size == 0 or middle == sorted[sorted.size / 2]
-  claim spread(sorted, middle) <= spread(sorted, other)
+  claim spread(sorted, middle) + Int(sorted.size > 0 and other > middle) <= spread(sorted, other)
 
   if sorted.size >= 2 {
     inner = sorted[1..sorted.size - 1]

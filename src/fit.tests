@@ -11,6 +11,13 @@ test "one late clock shows as that station's error alone" {
     == Fit { point: source, start: 5000, errors: [0, 700, 0, 0, 0], score: 700 }
 }
 
+test "of the start times that tie, the latest is chosen" {
+  var stations = model.felt_at(places[..4], source, 6000).stations
+  for i, late in [30, 0, 70, 10] { stations[i].arrival += late }
+  expect at(Survey(stations, 6000), source)
+    == Fit { point: source, start: 30, errors: [0, -30, 40, -20], score: 90 }
+}
+
 test "a point scores as the model says" (seed: u64) {
   (tremor, grid) = model.small_world(seed)
   for point in model.points(grid).first_items(20) {
