@@ -129,6 +129,13 @@ test "too few stations get a refusal and no location" with scenarios {
 test "bad input is explained" with scenarios {
   with_tool(() => {
     expect_failure("nope", "", 2, `"nope": no such file or folder`)
+    scenarios.write_file("latin1.csv", concat([
+      exact,
+      "\n",
+      [0xc9],
+      "cole,9,9,2027-01-06T00:00:01Z",
+    ]))
+    expect_failure("latin1.csv", "", 2, "the input isn't UTF-8")
     expect_failure("", "", 2, "school: there's no column with this name, on line 1")
     expect_failure(
       "",
@@ -150,6 +157,32 @@ test "bad input is explained" with scenarios {
       2,
       "--step: must be above 0, and at most 10000 km (see --help)",
     )
+  })
+}
+
+test "an option is accepted at its limit, and refused just past it" with scenarios {
+  with_tool(() => {
+    for (option, limit, past) in [
+      ("--speed", "0.1", "0.099"),
+      ("--speed", "20", "20.001"),
+      ("--speed", "6.001", "6.0001"),
+      ("--east", "-10000:-10000", "-10000.001:-10000"),
+      ("--north", "10000:10000", "10000:10000.001"),
+      ("--depth", "0:0", "-0.001:0"),
+      ("--depth", "10000:10000", "10000:10000.001"),
+      ("--step", "0.001", "0.0005"),
+      ("--step", "10000", "10000.001"),
+      ("--distant", "0.001", "0"),
+      ("--distant", "10000", "10000.001"),
+      ("--margin", "0", "-1"),
+      ("--margin", "86400000", "86400001"),
+    ] {
+      one_point = "exact.csv --east 0:0 --north 0:0 --depth 4:4"
+      expect run_command("{one_point} {option} {limit}").exit_code == 0
+      refused = run_command("{one_point} {option} {past}")
+      expect refused.exit_code == 2 and refused.stdout == ""
+      expect refused.stderr.starts_with("quake: {option}")
+    }
   })
 }
 
