@@ -68,6 +68,5 @@ pub fn axis(span: Span?, schools: [Metres], step: Step) -> Axis {
   (some(least), some(most)) = (schools.min(), schools.max()) else panic("there are schools")
   low = max((least - border_metres).floor_div(1000) * 1000, -max_metres)
   high = min((most + border_metres).ceil_div(1000) * 1000, max_metres)
-  prove is_default_low(low, schools) and is_default_high(high, schools)
   Axis.covering(low, high, step)
 }

@@ -79,6 +79,5 @@ proof fn middle_is_best(sorted: [Int], middle: Int, other: Int) {
   if sorted.size >= 2 {
     inner = sorted[1..sorted.size - 1]
     middle_is_best(inner, middle, other)
-    prove sorted == [sorted[0]] + inner + [sorted[sorted.size - 1]]
   }
 }

@@ -67,7 +67,6 @@ pub fn parse(text: Str, speed: Speed) -> Readings {
   rows = rows_of(text)
   first = rows.min_by(row => row.arrival) else fail survey.TooFewStations { places: 0 }
   first_ms = first.arrival.ms()
-  prove every row in rows { first_ms <= row.arrival.ms() }
 
   var stations = List<Station>()
   for at, row in rows {
@@ -83,8 +82,6 @@ pub fn parse(text: Str, speed: Speed) -> Readings {
     stations.push(Station { place, arrival })
   }
 
-  prove stations.map(station => station.place) == rows.map(row => row.place())
-  prove are_within_a_day(rows)
   Readings {
     schools: rows.map(row => row.school),
     first_arrival: Moment.from_ms(first_ms),

@@ -136,6 +136,8 @@ proof fn not_farther(
     along = (middle.east - place.east) * (point.east - middle.east)
       + (middle.north - place.north) * (point.north - middle.north)
       + (middle.depth - place.depth) * (point.depth - middle.depth)
+
+    // This is the law of cosines.
     prove square_distance(point, place)
       == square_distance(middle, place) + 2 * along + square_distance(point, middle)
 
