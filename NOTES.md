@@ -13,15 +13,19 @@
 3. With too few stations, I get a refusal and no location.
 4. A best fit on the grid's boundary is marked as doubtful, even if a point inside ties with it.
 5. If a distant location fits almost as well, I'm told. One that I'm told about really is distant, and really does fit almost as well.
+6. The stations that are searched are my file's rows, and the grid is the one that I asked for.
+7. The report shows the score, any distant location and each school's error as they were found, beside the right names.
 
 ## Other rules
 - The ground is flat, and every school is at depth 0. A school's height isn't used.
 - Lengths are exact to the metre, and within 10,000 km of the map's origin. A number with more than three decimal places is refused. The speed is from 0.1 to 20 km/s.
 - Any part of an arrival time that's finer than a millisecond is dropped, and a predicted travel time is rounded down to a millisecond.
 - Arrivals that are more than a day apart are refused, since they can't be the same tremor.
-- Every row needs an arrival time. Other columns are ignored.
+- Every row needs an arrival time. Other columns are ignored, and so are blank rows.
 - Two rows may share a name or a place. Both count in the score, but one place counts once toward the four.
 - The grid starts at LOW, and ends at the last step that doesn't pass HIGH. That last point is its boundary. If an axis has only one or two points, as with a fixed depth, every fit is doubtful.
 - The distance to another location is a straight line, which includes depth. So it may lie directly below the best fit.
 - With an even number of stations, several start times can give the best score. The latest is shown.
+- A start time outside the years 0 to 9999 is shown as the nearest end of that range.
+- A control character in a school's name is shown as U+FFFD, so a name can't add a line to the report.
 - If `--check` finds a different score, no report is printed.

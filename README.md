@@ -47,19 +47,38 @@ It exits with 0 for a location, even a doubtful one, 1 for too few stations, 2 f
 The example's 8 million points take about 5 ms, where the old search takes 0.6 s. Blocks that tie to within a few milliseconds can't be discarded. So if all the schools are within a few hundred metres, it can be slower than the old search, and a step of 10 m or less can be very slow.
 
 ## What's proved
-For any stations, grid and options, when the search returns:
+These hold for any input and options, in a run that finishes.
+
+**What's searched**
+- The stations are the rows of the file that was named, or of standard input: all of them, in order, each with its own name, place and time. The proof starts from the rows that the CSV library returns.
+- Rows that can be read are accepted, unless their arrivals are more than a day apart or they're in fewer than four places. Then no report is printed, and the exit code isn't 0.
+- The grid has every step from LOW that doesn't pass HIGH, and no other point. Without `--east` or `--north`, LOW and HIGH are the nearest whole kilometres that are 50 km past all the schools, or else the map's edge.
+- The speed, the distance and the margin are the chosen ones too. The proof starts from the options once they've been parsed.
+
+**What's found**
 - The location is a point of the grid, and no other point has a lower score, whenever the quake began.
-- Each station's error is the true one for that location and start time, and the score is their sum.
-- The fit is doubtful just when it's on the boundary, and the report then says so. A fit that isn't doubtful scores less than every point on the boundary.
+- Each station's error is the true one for that location and start time, and the score is their sum, ignoring signs.
+- The fit is doubtful just when it's on the boundary. A fit that isn't doubtful scores less than every point on the boundary.
 - A distant location is found just when one fits within the margin, and it's the best of those.
 
-It's also proved that stations are refused as too few just when they're in fewer than four places, and that only stations that were accepted can be searched.
+**What's printed**
+- The report has the location, score and grid as they were found, with no coordinate rounded. It has the DOUBTFUL line just when the fit is doubtful, and a distant location's place, distance and score just when one was found.
+- Each school has one row in the table, with its own name and its own error. The proof stops where libraries line up those rows, and write the start time as a date.
+- The output is that report and nothing else. With `--check`, it's only printed if the old search gave the same score for the same stations, speed and grid, and a last line says so.
 
-**Checked on every call:** each travel time from C is the distance over the speed, rounded down. The proofs rest on that check, and the C code runs in a sandbox. Overflow is also checked as the program runs.
+**Checked on every call:** each travel time that this search gets from C is the distance over the speed, rounded down. The proofs rest on that check, and the C code runs in a sandbox. Overflow is also checked as the program runs.
 
-**Only tested:** that the old C search finds the least score too, and so agrees with this one; that the search ends, and how quickly; the formulas for distance and for which points a grid has, which the claims share with the code; reading the file and the options; choosing the grid; and the rest of the report's text. The tests compare both searches with a plain model on made-up quakes.
+**Only tested:**
+- That the old C search finds the least score too, and so agrees with this one.
+- That a run finishes without a panic, and how quickly.
+- Turning CSV into rows and the command line into options, including their limits and defaults.
+- The table's layout, the date's text, the wording of errors, and which exit code each has.
+
+The tests send made-up files and options through the whole command, and compare every byte of its report with a plain model's, and its score with the old search's. Those have up to 60 schools and 2,000 points, anywhere on the map. The scripts in test/ compare the built program with the old search on 60 quakes of up to 100 schools and 250,000 points, and on a few with millions of points.
 
 ## The code
 - legacy/ is the old C module, and src/old_module.stet calls it.
 - src/search.stet has the search and its claims, src/bound.stet bounds a block, and src/fit.stet scores a point.
+- src/geometry.stet says what the claims mean by a distance and a grid's points, and src/wording.stet what a report has to say. The code has its own versions, which are proved to agree, so a change to the report's words goes in both.
+- src/model.tests and src/requests.tests have the plain model and the made-up quakes.
 - NOTES.md has the open questions about the spec.
