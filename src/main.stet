@@ -194,6 +194,7 @@ fn run(options: Options) {
 }
 
 fn main() -> u8 {
+  claim cli.read<Options> called
   claim before run(options) { cli.read<Options> returned (options) and not run called }
   claim after cli.read<Options> returned _ { run called }
   claim if run returned _ { result == 0 }
