@@ -160,6 +160,17 @@ test "bad input is explained" with scenarios {
   })
 }
 
+test "a quake whose start can't be written as a date is refused" with scenarios {
+  input = each(
+    exact.replace("2027-01-06", "0000-01-01"),
+    exact.replace("2027-01-06T00", "9999-12-31T23").replace("Z", "-08:00"),
+  )
+  with_tool(() => {
+    message = "arrival: must be in the years 1 to 9999 in UTC, on line 2"
+    expect_failure("--speed 1 --east 0:0 --north 0:0 --depth 4:4", input, 2, message)
+  })
+}
+
 test "an option is accepted at its limit, and refused just past it" with scenarios {
   with_tool(() => {
     for (option, limit, past) in [
