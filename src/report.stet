@@ -13,6 +13,7 @@ const doubt = """
 
 pub fn text(read: Readings, grid: Grid, found: Location) -> Text {
   require found.best.errors.size == read.schools.size
+  proved require wording.can_show_start(read.first_arrival, found.best)
   claim if found.is_doubtful { result.contains(doubt) }
 
   // The library lines up the table's columns, and the proof takes that on trust.

@@ -10,6 +10,11 @@ pub spec fn findings(first_arrival: Moment, grid: Grid, found: Location) -> [u8]
   summary(first_arrival, grid, found.best) + doubt(found) + "\n" + rival(found) + "\n\n"
 }
 
+// The start is in the years 0 to 9999. `time.format` would show any other as a different time.
+pub spec fn can_show_start(first_arrival: Moment, best: Fit) -> Bool {
+  -62_167_219_200_000 <= first_arrival.ms() + best.start < 253_402_300_800_000
+}
+
 pub spec fn summary(first_arrival: Moment, grid: Grid, best: Fit) -> [u8] {
   "Location  east "
     + km(best.point.east)
