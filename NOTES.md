@@ -26,6 +26,6 @@
 - The grid starts at LOW, and ends at the last step that doesn't pass HIGH. That last point is its boundary. If an axis has only one or two points, as with a fixed depth, every fit is doubtful.
 - The distance to another location is a straight line, which includes depth. So it may lie directly below the best fit.
 - With an even number of stations, several start times can give the best score. The latest is shown.
-- A start time outside the years 0 to 9999 is shown as the nearest end of that range.
+- An arrival outside the years 1 to 9999 in UTC is refused, so that the start time can always be written as a date.
 - A control character in a school's name is shown as U+FFFD, so a name can't add a line to the report.
 - If `--check` finds a different score, no report is printed.

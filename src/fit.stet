@@ -26,10 +26,12 @@ pub spec fn total_error(tremor: Survey, point: Point, start: Int) -> Int {
 }
 
 // The fit's errors are the true ones for its point and start time, and its score is their sum.
+// Its start time is one that a station implies.
 pub spec fn Fit.is_true(self, tremor: Survey) -> Bool {
   @errors == tremor.stations.map(station => implied_start(station, tremor.speed, @point) - @start)
     and @score == @errors.sum(error => error.abs())
     and @score == total_error(tremor, @point, @start)
+    and any station in tremor.stations { @start == implied_start(station, tremor.speed, @point) }
 }
 
 pub fn at(tremor: Survey, point: Point) -> Fit {
@@ -54,6 +56,7 @@ pub fn at(tremor: Survey, point: Point) -> Fit {
 // No other time has a smaller total distance to these times, and no later one ties.
 fn median(times: [Int]) -> Int {
   require times.size > 0
+  claim times.has(result)
   claim every other: Int {
     spread(times, result) + Int(other > result) <= spread(times, other)
   }

@@ -23,7 +23,7 @@ pub port OldModule {
 
 // What the predictor has to answer: distance over speed, rounded down.
 pub spec fn travel_ms(from: Point, to: Point, speed: Speed) -> Int {
-  claim result >= 0
+  claim 0 <= result <= 400_000_000
   claim result * speed * (result * speed) <= square_metres(from, to) * 1_000_000
   claim square_metres(from, to) * 1_000_000 < (result + 1) * speed * ((result + 1) * speed)
 

@@ -8,7 +8,12 @@ pub type Km = Decimal(3)
 
 pub type MapKm = Km where -10_000 <= it <= 10_000, "must be from -10000 to 10000 km"
 
-pub data Row { school: Text, east_km: MapKm, north_km: MapKm, arrival: Moment }
+// A date can only be written in the years 0 to 9999, and a quake may begin days before it's felt.
+pub type FeltAt = Moment
+  where -62_135_596_800_000 <= it.ms() < 253_402_300_800_000,
+    "must be in the years 1 to 9999 in UTC"
+
+pub data Row { school: Text, east_km: MapKm, north_km: MapKm, arrival: FeltAt }
 
 Row is csv.Csv
 

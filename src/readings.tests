@@ -69,3 +69,13 @@ test "arrivals can be a day apart, and no more" {
 
   expect with_row("Dale,1,3,0001-01-01T00:00:00Z") fails TooFarApart { first: "Dale", later: "Ash" }
 }
+
+test "an arrival can be at either end of the years 1 to 9999, and no further" {
+  (limit, past) = each(
+    ("0001-01-01T00:00:00.000Z", "0000-12-31T23:59:59.999999Z"),
+    ("9999-12-31T23:59:59.999Z", "9999-12-31T23:00:00-01:00"),
+  )
+  header = "school,east_km,north_km,arrival\n"
+  expect time.format(rows_of("{header}Ash,0,0,{limit}")[0].arrival) == limit
+  expect rows_of("{header}Ash,0,0,{past}") fails csv.RecordError { column: "arrival", .. }
+}
