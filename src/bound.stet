@@ -68,6 +68,7 @@ fn view(station: Station, speed: Speed, middle: Point, square_radius: Int) -> Vi
 
 // No point of the block scores less than this. It's negative if the block is too large to judge.
 pub fn least_score(tremor: Survey, block: Grid) -> Int {
+  claim never panics
   claim every point: Point, start: Int {
     if block.has(point) { result <= total_error(tremor, point, start) }
   }
