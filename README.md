@@ -74,7 +74,7 @@ These hold for any input and options, in a run that finishes.
 - Turning CSV into rows and the command line into options, including their limits and defaults.
 - The table's layout, the date's text, the wording of errors, and which exit code each has.
 
-The tests send made-up files and options through the whole command, and compare every byte of its report with a plain model's, and its score with the old search's. Those have up to 60 schools and 2,000 points, anywhere on the map. The scripts in test/ compare the built program with the old search on 60 quakes of up to 100 schools and 250,000 points, and on a few with millions of points.
+The tests send made-up files and options through the whole command, and compare every byte of its report with a plain model's, and its score with the old search's. Those have up to 60 schools and 2,000 points, anywhere on the map. The scripts in test/ compare the built program with the old search on 60 quakes of up to 100 schools and 250,000 points, and on a few with millions of points. slow/many_rows.sh, which is run by hand, gives it 10 million rows.
 
 ## The code
 - legacy/ is the old C module, and src/old_module.stet calls it.

@@ -8,7 +8,7 @@
 // The slopes are added up before that corner is chosen, so they can cancel. That matters when the
 // schools are close together: moving the quake then changes all their travel times alike.
 import ./fit { implied_start, total_error }
-import ./ground { Grid, Point, Speed, square_distance }
+import ./ground { Grid, Metres, Point, Speed, square_distance }
 import ./old_module { travel_ms }
 import ./survey { Station, Survey }
 
@@ -19,15 +19,20 @@ part proofs/bound
 const unit = 1 << 26
 
 // How fast the distance to a station grows along each axis, as a fraction of `unit`.
-data Slope { east: Int, north: Int, down: Int }
+data Slope { east: Fraction, north: Fraction, down: Fraction }
+
+type Fraction = Int where -unit <= it <= unit
 
 // A station, as seen from a block. At an offset from the block's middle, the start time that the
 // station implies is between `earliest` and `latest`, less the slope times the offset. Those times
 // are multiplied by the wave's speed, which makes them millimetres.
-data View { station: Station, slope: Slope, earliest: Int, latest: Int }
+data View { station: Station, slope: Slope, earliest: Millimetres, latest: Millimetres }
+
+// This is more than twice as far as the fastest wave goes in a day.
+type Millimetres = Int where -(1 << 42) <= it <= 1 << 42
 
 fn view(station: Station, speed: Speed, middle: Point, square_radius: Int) -> View {
-  require square_radius >= 0
+  require 0 <= square_radius <= unit * unit
   claim result.station == station
   claim every point: Point {
     if square_distance(point, middle) <= square_radius { result.holds_at(point, speed, middle) }
@@ -39,6 +44,7 @@ fn view(station: Station, speed: Speed, middle: Point, square_radius: Int) -> Vi
 
   // Any length of at least the distance will do. The radius suits a station that's in the block.
   length = max(square_distance(middle, station.place), square_radius).isqrt() + 1
+  prove east.abs() < length and north.abs() < length and down.abs() < length
   slope = Slope {
     east: east * unit / length,
     north: north * unit / length,
@@ -67,7 +73,7 @@ fn view(station: Station, speed: Speed, middle: Point, square_radius: Int) -> Vi
 }
 
 // No point of the block scores less than this. It's negative if the block is too large to judge.
-pub fn least_score(tremor: Survey, block: Grid) -> Int {
+pub fn least_score(tremor: Survey, block: Grid) -> i128 {
   claim never panics
   claim every point: Point, start: Int {
     if block.has(point) { result <= total_error(tremor, point, start) }
@@ -85,10 +91,11 @@ pub fn least_score(tremor: Survey, block: Grid) -> Int {
   early = views[..half]
   late = views[views.size - half..]
 
-  at_middle = late.sum(seen => seen.earliest) - early.sum(seen => seen.latest)
-  east = late.sum(seen => seen.slope.east) - early.sum(seen => seen.slope.east)
-  north = late.sum(seen => seen.slope.north) - early.sum(seen => seen.slope.north)
-  down = late.sum(seen => seen.slope.down) - early.sum(seen => seen.slope.down)
+  // With millions of stations, these sums wouldn't fit in an Int.
+  at_middle = late.sum(seen => i128(seen.earliest)) - early.sum(seen => i128(seen.latest))
+  east = late.sum(seen => i128(seen.slope.east)) - early.sum(seen => i128(seen.slope.east))
+  north = late.sum(seen => i128(seen.slope.north)) - early.sum(seen => i128(seen.slope.north))
+  down = late.sum(seen => i128(seen.slope.down)) - early.sum(seen => i128(seen.slope.down))
   fall_east = greatest_fall(east, corner.east - middle.east)
   fall_north = greatest_fall(north, corner.north - middle.north)
   fall_down = greatest_fall(down, corner.depth - middle.depth)
@@ -111,14 +118,15 @@ pub fn least_score(tremor: Survey, block: Grid) -> Int {
     }
   }
 
-  (at_middle - fall).ceil_div(tremor.speed)
+  (at_middle - fall + tremor.speed - 1).floor_div(tremor.speed)
 }
 
 // How many millimetres a slope can fall within so many metres either way, rounded up.
-fn greatest_fall(slope: Int, metres: Int) -> Int {
+fn greatest_fall(slope: i128, metres: Metres) -> i128 {
+  require -(1 << 80) <= slope <= 1 << 80  // No list of slopes adds up to this much.
   claim every offset: Int {
     if offset.abs() <= metres.abs() { 1000 * slope * offset <= unit * result }
   }
 
-  Int(i128(slope.abs()) * i128(metres.abs() * 1000) / unit) + 1
+  slope.abs() * metres.abs() * 1000 / unit + 1
 }

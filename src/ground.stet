@@ -13,7 +13,7 @@ pub type Speed = Int where 100 <= it <= 20_000
 pub data Point { east: Metres, north: Metres, depth: Metres }
 
 pub fn square_distance(a: Point, b: Point) -> Int {
-  claim result >= 0
+  claim 0 <= result <= 12 * max_metres * max_metres
   claim result == square_metres(a, b)
 
   east = a.east - b.east

@@ -70,12 +70,12 @@ fn Region.may_overlap(self, block: Grid) -> Bool {
 }
 
 // Lower is better. Between equal scores the boundary comes first, so that a tie can't hide a doubt.
-fn rank(score: Int, is_on_boundary: Bool) -> Int {
+fn rank(score: i128, is_on_boundary: Bool) -> i128 {
   2 * score + if is_on_boundary { 0 } else { 1 }
 }
 
 // The best fit so far, and the rank that a point has to beat.
-data Leader { fit: Fit?, rank: Int }
+data Leader { fit: Fit?, rank: i128 }
 
 spec fn rank_of(tremor: Survey, region: Region, point: Point, start: Int) -> Int {
   2 * total_error(tremor, point, start) + if region.grid.is_on_boundary(point) { 0 } else { 1 }
