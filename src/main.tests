@@ -171,6 +171,13 @@ test "a quake whose start can't be written as a date is refused" with scenarios 
   })
 }
 
+test "one enormous name is refused, since every row would be padded to its width" with scenarios {
+  with_tool(() => {
+    input = "{exact}\n{"x".repeat(50_000)},9,9,2027-01-06T00:00:01Z"
+    expect_failure("--step 5", input, 2, "school: must be at most 500 characters, on line 7")
+  })
+}
+
 test "an option is accepted at its limit, and refused just past it" with scenarios {
   with_tool(() => {
     for (option, limit, past) in [
