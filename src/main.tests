@@ -178,6 +178,18 @@ test "one enormous name is refused, since every row would be padded to its width
   })
 }
 
+type Repeats = Int where 0 <= it <= 5000
+
+test "the output stays in proportion to the input" (letter: Char, repeats: Repeats) with scenarios {
+  name = "{letter}".replace(`"`, `""`).repeat(repeats)
+  input = "{exact}\n\"{name}\"{",9,9,2027-01-06T00:00Z\n".repeat(100)}"
+  with_tool(() => {
+    ran = run_command("--step 200", input: input)
+    expect ran.stdout.size + ran.stderr.size <= 50 * input.size
+    if repeats <= 500 { expect ran.exit_code == 0 }
+  })
+}
+
 test "an option is accepted at its limit, and refused just past it" with scenarios {
   with_tool(() => {
     for (option, limit, past) in [
