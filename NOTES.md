@@ -27,5 +27,6 @@
 - The distance to another location is a straight line, which includes depth. So it may lie directly below the best fit.
 - With an even number of stations, several start times can give the best score. The latest is shown.
 - An arrival outside the years 1 to 9999 in UTC is refused, so that the start time can always be written as a date.
+- A school's name has at most 500 characters, and may be empty.
 - A control character in a school's name is shown as U+FFFD, so a name can't add a line to the report.
 - If `--check` finds a different score, no report is printed.

@@ -13,7 +13,10 @@ pub type FeltAt = Moment
   where -62_135_596_800_000 <= it.ms() < 253_402_300_800_000,
     "must be in the years 1 to 9999 in UTC"
 
-pub data Row { school: Text, east_km: MapKm, north_km: MapKm, arrival: FeltAt }
+// The report pads every name to the longest, so one without a limit could make it enormous.
+pub type School = Text where it.char_count() <= 500, "must be at most 500 characters"
+
+pub data Row { school: School, east_km: MapKm, north_km: MapKm, arrival: FeltAt }
 
 Row is csv.Csv
 

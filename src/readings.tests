@@ -79,3 +79,10 @@ test "an arrival can be at either end of the years 1 to 9999, and no further" {
   expect time.format(rows_of("{header}Ash,0,0,{limit}")[0].arrival) == limit
   expect rows_of("{header}Ash,0,0,{past}") fails csv.RecordError { column: "arrival", .. }
 }
+
+test "a name can have 500 characters in any script, and no more" {
+  letter = each("x", "é", "学", "𠮷")
+  expect with_row("{letter.repeat(500)},1,3,2027-01-06T00:00:00Z").schools[3] == letter.repeat(500)
+  too_long = "{letter.repeat(501)},1,3,2027-01-06T00:00:00Z"
+  expect with_row(too_long) fails csv.RecordError { line: 5, column: "school", .. }
+}
