@@ -3,8 +3,10 @@ import csv
 import ./ground { Point, Speed }
 import ./survey { Arrival, Station, Survey }
 
-// Its `units` are metres.
 pub type Km = Decimal(3)
+
+// The code and its claims both take a Km's `units` to be metres.
+claim every length: Km { (length == 1) == (length.units == 1000) }
 
 pub type MapKm = Km where -10_000 <= it <= 10_000, "must be from -10000 to 10000 km"
 
@@ -28,6 +30,10 @@ pub data TooFarApart { first: Text, later: Text }
 
 // Which rows a text has. This is the CSV library's work, and the proofs take it on trust.
 pub fn rows_of(text: Str) -> List<Row> {
+  // The other claims start from these rows, so none may be dropped, changed or refused here.
+  claim before csv.decode<Row>(given, _, _) { given == text }
+  claim if succeeds { csv.decode<Row> returned (result) } else { csv.decode<Row> failed _ }
+
   csv.decode<Row>(text, ',', csv.RecordOptions { trim_cells: true })
 }
 

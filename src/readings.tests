@@ -25,6 +25,10 @@ test "every row is kept, in order, even one that repeats another" {
     == [(0, 350), (1500, 0), (10_000_000, 1100), (0, 350), (7000, 100)]
 }
 
+test "a row with no name is kept" {
+  expect with_row(",1,3,2027-01-06T00:00:00Z").schools == ["Ash", "Birch, Upper", "Cedar", ""]
+}
+
 test "a blank row is skipped, but one with too few or too many cells is refused" {
   fourth = "Dale,1,3,2027-01-06T00:00:00Z"
   expect with_row("{fourth}\n,,,").schools.size == 4
