@@ -1,3 +1,5 @@
+import sim
+import tasks
 import ./model
 
 const source = Point { east: 1000, north: 2000, depth: 3000 }
@@ -23,4 +25,14 @@ test "a point scores as the model says" (seed: u64) {
   for point in model.points(grid).first_items(20) {
     expect at(tremor, point).score == model.score(tremor, point)
   }
+}
+
+test "travel times come from the old predictor, and a wrong one is never used" {
+  tremor = model.felt_at(places, source, 6000)
+  var times = tremor.stations.map(station => old_module.TravelTime(station.arrival))
+  if each(true, false) { times[each(0..5)] += each(-1, 1) } else { times.truncate(4) }
+
+  OldModule.travel_times.answer_next(times)
+  sim.allow_panics(1)
+  expect tasks.isolated(() => at(tremor, source)) fails tasks.StopReport { reason: :panic, .. }
 }
