@@ -64,6 +64,17 @@ test "a quake is found among 300 million points by scoring only a few" {
   expect OldModule.travel_times.calls.size < 200
 }
 
+test "classrooms in one building don't cost a call of C for each point" {
+  rooms = [(0, 0, 0), (10, 0, 100), (0, 10, 200), (10, 10, 50)].map(
+    ((east, north, arrival)) => survey.Station { place: Point { east, north, depth: 0 }, arrival }
+  )
+
+  // Nearly all of these 10,816 points tie.
+  best = locate(Survey(rooms, 6000), region(4000), 10_000, 50).best
+  expect best.score == OldModule.search(rooms, 6000, region(4000)).score
+  expect OldModule.travel_times.calls.size < 1000
+}
+
 test "a quake beyond any face of the grid is doubtful" {
   outside = each(
     Point { ..source, east: -60_000 },
