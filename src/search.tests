@@ -75,6 +75,16 @@ test "classrooms in one building don't cost a call of C for each point" {
   expect OldModule.travel_times.calls.size < 1000
 }
 
+// A call costs far more than a travel time does. The search goes over the grid at most twice.
+test "however little is discarded, travel times are fetched many at a time" (seed: u64) {
+  for (tremor, grid) in model.worlds(seed) {
+    before = OldModule.travel_times.calls.size
+    _ = locate(tremor, grid, grid.east.step, 50)
+    rays = model.points(grid).size * tremor.stations.size
+    expect OldModule.travel_times.calls.size - before <= 3 + 2 * rays / 64
+  }
+}
+
 test "a quake beyond any face of the grid is doubtful" {
   outside = each(
     Point { ..source, east: -60_000 },
