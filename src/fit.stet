@@ -3,7 +3,7 @@
 // If the quake was at a given point, each station implies a start time: its arrival, less the
 // travel time. The point's score says how far those times are from agreeing.
 import ./ground { Point, Speed }
-import ./old_module { OldModule, Ray, travel_ms }
+import ./old_module { OldModule, TravelTime, travel_ms }
 import ./survey { Station, Survey }
 
 // Times are in milliseconds, and `start` is on the same clock as the arrivals.
@@ -34,17 +34,39 @@ pub spec fn Fit.is_true(self, tremor: Survey) -> Bool {
     and any station in tremor.stations { @start == implied_start(station, tremor.speed, @point) }
 }
 
-pub fn at(tremor: Survey, point: Point) -> Fit {
-  claim result.point == point and result.is_true(tremor)
-  claim every other: Int { result.score <= total_error(tremor, point, other) }
+// No other start time suits the fit's point better, and of those that tie, it has the latest.
+pub spec fn Fit.has_best_start(self, tremor: Survey) -> Bool {
+  every other: Int {
+    @score + Int(other > @start) <= total_error(tremor, @point, other)
+  }
+}
 
-  // Of the start times that tie, it's the latest.
-  claim every other: Int {
-    if other > result.start { result.score < total_error(tremor, point, other) }
+pub fn at(tremor: Survey, point: Point) -> Fit {
+  claim result.point == point and result.is_true(tremor) and result.has_best_start(tremor)
+
+  at_each(tremor, [point])[0]
+}
+
+// This makes one call of C, however many points there are.
+pub fn at_each(tremor: Survey, points: [Point]) -> List<Fit> {
+  claim result.size == points.size
+  claim every i, found in result {
+    found.point == points[i] and found.is_true(tremor) and found.has_best_start(tremor)
   }
 
-  rays = tremor.stations.map(station => Ray { from: point, to: station.place })
-  times = OldModule.travel_times(rays, tremor.speed)
+  places = tremor.stations.map(station => station.place)
+  times = OldModule.travel_times(points, places, tremor.speed)
+  List.filled_by(points.size, i => from_times(tremor, points[i], times[i]))
+}
+
+fn from_times(tremor: Survey, point: Point, times: [TravelTime]) -> Fit {
+  proved require times.size == tremor.stations.size
+  proved require every i, station in tremor.stations {
+    times[i] == travel_ms(point, station.place, tremor.speed)
+  }
+
+  claim result.point == point and result.is_true(tremor) and result.has_best_start(tremor)
+
   starts = List.filled_by(times.size, i => tremor.stations[i].arrival - times[i])
   prove starts == tremor.stations.map(station => implied_start(station, tremor.speed, point))
   prove every other: Int { spread(starts, other) == total_error(tremor, point, other) }

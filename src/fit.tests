@@ -32,7 +32,7 @@ test "travel times come from the old predictor, and a wrong one is never used" {
   var times = tremor.stations.map(station => old_module.TravelTime(station.arrival))
   if each(true, false) { times[each(0..5)] += each(-1, 1) } else { times.truncate(4) }
 
-  OldModule.travel_times.answer_next(times)
+  OldModule.travel_times.answer_next([times])
   sim.allow_panics(1)
   expect tasks.isolated(() => at(tremor, source)) fails tasks.StopReport { reason: :panic, .. }
 }

@@ -187,3 +187,48 @@ pub fn Grid.halves(self) -> (Grid, Grid)? {
     (Grid { ..self, depth: low }, Grid { ..self, depth: high })
   }
 }
+
+pub fn Grid.count(self) -> i128 { i128(@east.count()) * @north.count() * @depth.count() }
+
+pub fn Grid.points(self) -> List<Point> {
+  claim every point in result { @has(point) }
+  claim every point: Point {
+    if @has(point) { result.has(point) }
+  }
+
+  easts = @east.coordinates()
+  norths = @north.coordinates()
+  depths = @depth.coordinates()
+  var points = List<Point>()
+  for i, east in easts {
+    invariant has_every_point(points, easts[..i], norths, depths)
+
+    for j, north in norths {
+      invariant has_every_point(points, easts[..i], norths, depths)
+      invariant has_every_point(points, [east], norths[..j], depths)
+
+      points.append(depths.map(depth => Point { east, north, depth }))
+    }
+  }
+
+  points
+}
+
+spec fn has_every_point(
+  points: [Point],
+  easts: [Metres],
+  norths: [Metres],
+  depths: [Metres],
+) -> Bool {
+  every point: Point {
+    if easts.has(point.east) and norths.has(point.north) and depths.has(point.depth) {
+      points.has(point)
+    }
+  }
+}
+
+fn Axis.coordinates(self) -> List<Metres> {
+  claim every at: Metres { result.has(at) == @has(at) }
+
+  List.filled_by(@count(), i => Metres(@first + i * @step))
+}

@@ -1,3 +1,5 @@
+import ./model
+
 test "a distance is a straight line, which includes depth" {
   from = Point { east: 500_000, north: -20, depth: 1 }
   expect square_distance(from, Point { east: 500_002, north: -23, depth: 7 }) == 7 * 7
@@ -31,4 +33,10 @@ test "halving shares out the points, until one is left" {
   high = Grid { east: one, north: Axis.covering(20, 30, 10), depth: one }
   expect Grid { east: one, north: odd, depth: one }.halves() == (low, high)
   expect Grid { east: one, north: one, depth: one }.halves() is none
+}
+
+test "a grid lists and counts its points" (seed: u64) {
+  for (_, grid) in model.worlds(seed) {
+    expect grid.points() == model.points(grid) and grid.count() == grid.points().size
+  }
 }

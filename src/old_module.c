@@ -13,12 +13,16 @@ static quake_axis old_axis(Axis axis) {
   return (quake_axis){.first = axis.first, .last = axis.last, .step = axis.step};
 }
 
-static IntList old_module_travel_times(RayList rays, int64_t speed) {
-  IntList times = {.data = stet_allocate(rays.size * sizeof(int64_t)), .size = rays.size};
-  for (size_t i = 0; i < rays.size; i++) {
-    times.data[i] = quake_travel_ms(old_point(rays.data[i].from), old_point(rays.data[i].to), speed);
+static IntListList old_module_travel_times(PointList sources, PointList places, int64_t speed) {
+  IntListList rows = {.data = stet_allocate(sources.size * sizeof(IntList)), .size = sources.size};
+  int64_t *times = stet_allocate(sources.size * places.size * sizeof *times);
+  for (size_t i = 0; i < sources.size; i++) {
+    rows.data[i] = (IntList){.data = times, .size = places.size};
+    for (size_t j = 0; j < places.size; j++) {
+      *times++ = quake_travel_ms(old_point(sources.data[i]), old_point(places.data[j]), speed);
+    }
   }
-  return times;
+  return rows;
 }
 
 static OldFit old_module_search(StationList stations, int64_t speed, Grid grid) {

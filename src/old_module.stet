@@ -11,10 +11,14 @@ pub type TravelTime = Int where 0 <= it <= 400_000_000
 pub data OldFit { point: Point, score: Int }
 
 pub port OldModule {
-  // Nothing is proved about C, so each time that it predicts is checked before it's believed.
-  travel_times(rays: [Ray], speed: Speed) readonly -> List<TravelTime>
-    guarded claim result.size == rays.size
-    guarded claim every i, ray in rays { is_travel_time(result[i], ray, speed) }
+  // Returns a row for each source, with its time to each place. Nothing is proved about C, so each
+  // time that it predicts is checked before it's believed.
+  travel_times(sources: [Point], places: [Point], speed: Speed) readonly -> List<List<TravelTime>>
+    guarded claim result.size == sources.size
+    guarded claim every i, from in sources {
+      result[i].size == places.size
+        and every j, to in places { is_travel_time(result[i][j], Ray { from, to }, speed) }
+    }
 
   // Tries every point of the grid.
   search(stations: [Station], speed: Speed, grid: Grid) readonly -> OldFit

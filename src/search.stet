@@ -65,9 +65,11 @@ spec fn Region.has(self, point: Point) -> Bool {
   @grid.has(point) and square_distance(point, @hole) >= @radius * @radius
 }
 
-fn Region.may_overlap(self, block: Grid) -> Bool {
-  square_distance(block.farthest(@hole), @hole) >= @radius * @radius
+fn Region.is_outside_hole(self, point: Point) -> Bool {
+  square_distance(point, @hole) >= @radius * @radius
 }
+
+fn Region.may_overlap(self, block: Grid) -> Bool { @is_outside_hole(block.farthest(@hole)) }
 
 // Lower is better. Between equal scores the boundary comes first, so that a tie can't hide a doubt.
 fn rank(score: i128, is_on_boundary: Bool) -> i128 {
@@ -110,6 +112,10 @@ fn best_fit(tremor: Survey, region: Region, max_score: Int) -> Fit? {
   leader.fit
 }
 
+// A call of C costs far more than a travel time does. So a block that needs no more than this many
+// isn't halved again, and gets them all in one call.
+const times_per_call = 256
+
 // This goes depth first, so it needs next to no memory, however large the grid is.
 fn explore(tremor: Survey, region: Region, block: Grid, edit leader: Leader) {
   proved require region.grid.holds(block), leader.is_sound(tremor, region)
@@ -125,12 +131,9 @@ fn explore(tremor: Survey, region: Region, block: Grid, edit leader: Leader) {
 
   if not region.may_overlap(block) { return }
 
-  some((low, high)) = block.halves() else {
-    found = fit.at(tremor, block.first())
-    found_rank = rank(found.score, region.grid.is_on_boundary(found.point))
-    if found_rank < leader.rank { leader = Leader { fit: found, rank: found_rank } }
-    return
-  }
+  is_small = block.count() * tremor.stations.size <= times_per_call
+  halves = if is_small { none } else { block.halves() }
+  some((low, high)) = halves else return try_every_point(tremor, region, block, edit leader)
 
   // The more promising half goes first, since what's found there may rule out the other.
   var first = (low, bound.least_score(tremor, low))
@@ -140,6 +143,31 @@ fn explore(tremor: Survey, region: Region, block: Grid, edit leader: Leader) {
   for (half, least_score) in [first, second] {
     if rank(max(least_score, 0), region.grid.has_boundary_in(half)) < leader.rank {
       explore(tremor, region, half, edit leader)
+    }
+  }
+}
+
+fn try_every_point(tremor: Survey, region: Region, block: Grid, edit leader: Leader) {
+  proved require region.grid.holds(block), leader.is_sound(tremor, region)
+  claim leader.is_sound(tremor, region)
+  claim leader == old leader or (leader.fit is not none and leader.rank < old leader.rank)
+  claim every point: Point, start: Int {
+    if block.has(point) and region.has(point) {
+      leader.rank <= rank_of(tremor, region, point, start)
+    }
+  }
+
+  fits = fit.at_each(tremor, block.points())
+  for done, found in fits {
+    invariant every i in 0..done {
+      if region.has(fits[i].point) {
+        leader.rank <= rank_of(tremor, region, fits[i].point, fits[i].start)
+      }
+    }
+
+    found_rank = rank(found.score, region.grid.is_on_boundary(found.point))
+    if found_rank < leader.rank and region.is_outside_hole(found.point) {
+      leader = Leader { fit: found, rank: found_rank }
     }
   }
 }

@@ -62,6 +62,7 @@ test "a quake is found among 300 million points by scoring only a few" {
   expect found.best.point == source and found.best.score == 0
   expect not found.is_doubtful and found.rival is none
   expect OldModule.travel_times.calls.size < 200
+  expect OldModule.travel_times.calls.sum(call => call.args.sources.size) < 200
 }
 
 test "classrooms in one building don't cost a call of C for each point" {
