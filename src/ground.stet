@@ -145,6 +145,11 @@ pub fn Grid.has_boundary_in(self, block: Grid) -> Bool {
     if @holds(block) and block.has(point) and @is_on_boundary(point) { result }
   }
 
+  claim if result {
+    any point: Point { block.has(point) and @is_on_boundary(point) }
+  }
+
+  prove block.has(block.first()) and block.has(block.last())
   @is_on_boundary(block.first()) or @is_on_boundary(block.last())
 }
 
