@@ -36,6 +36,23 @@ test "a blank row is skipped, but one with too few or too many cells is refused"
   expect with_row("{fourth}\n{fifth}") fails _
 }
 
+test "a line of spaces is refused, and so are two columns with one name" {
+  expect with_row("Dale,1,3,2027-01-06T00:00:00Z\n  ") fails csv.ParseError {
+    line: 6,
+    kind: :wrong_cell_count,
+  }
+
+  expect rows_of("school,east_km,north_km,arrival,note,note\n") fails csv.ParseError {
+    line: 1,
+    kind: :duplicate_column,
+  }
+}
+
+test "a leap second is read as the second after it" {
+  rows = rows_of("school,east_km,north_km,arrival\nAsh,0,0,2016-12-31T23:59:60.5Z")
+  expect time.format(rows[0].arrival) == "2017-01-01T00:00:00.500Z"
+}
+
 test "too few schools are refused" {
   expect parse(three_schools, 6000) fails survey.TooFewStations { places: 3 }
   expect parse("school,east_km,north_km,arrival\n", 6000) fails survey.TooFewStations { places: 0 }
