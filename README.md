@@ -42,9 +42,9 @@ A positive error means that the tremor came later than predicted, so Glen Road s
 | `--margin MS` | 50 | How much worse it may fit, for each school |
 | `--check` | | Also run the old search, and compare the scores |
 
-It exits with 0 for a location, even a doubtful one, 1 for too few stations, 2 for bad input or options, 3 if the output was lost, and 4 if `--check` finds a different score.
+It exits with 0 for a location, even a doubtful one, 1 for too few stations, 2 for bad input or options, 3 if the report couldn't be written, and 4 if `--check` finds a different score.
 
-The example's 8 million points take about 5 ms, where the old search takes 0.6 s. Blocks that tie to within a few milliseconds can't be discarded. So if all the schools are within a few hundred metres, it can be slower than the old search, and a step of 10 m or less can be very slow.
+The example's 8 million points take about 5 ms, where the old search takes 0.6 s. Blocks that tie to within a few milliseconds can't be discarded. So if all the stations are within a few hundred metres, it can be slower than the old search: four classrooms 10 m apart take 2.5 s, against 0.3 s. A fine step can then be very slow. That starts at about 100 m for such stations, and at 10 m for schools across a town.
 
 ## What's proved
 These hold for any input and options, in a run that finishes.
@@ -63,14 +63,16 @@ These hold for any input and options, in a run that finishes.
 
 **What's printed**
 - The report has the location, score and grid as they were found, with no coordinate rounded. It has the DOUBTFUL line just when the fit is doubtful, and a distant location's place, distance and score just when one was found.
+- The start time is in the years 0 to 9999, so it can be written as a date.
 - Each school has one row in the table, with its own name and its own error. The proof stops where libraries line up those rows, and write the start time as a date.
 - The output is that report and nothing else. With `--check`, it's only printed if the old search gave the same score for the same stations, speed and grid, and a last line says so.
 
-**Checked on every call:** each travel time that this search gets from C is the distance over the speed, rounded down. The proofs rest on that check, and the C code runs in a sandbox. Overflow is also checked as the program runs.
+**Checked on every call:** each travel time that this search gets from C is the distance over the speed, rounded down. The proofs rest on that check, and the C code runs in a sandbox. Overflow is also checked as the program runs, and is proved not to happen in a block's bound.
 
 **Only tested:**
 - That the old C search finds the least score too, and so agrees with this one.
-- That a run finishes without a panic, and how quickly.
+- That a run finishes without a panic, how much ground it discards, and how quickly.
+- That the travel times come from the old predictor.
 - Turning CSV into rows and the command line into options, including their limits and defaults.
 - The table's layout, the date's text, the wording of errors, and which exit code each has.
 
