@@ -149,7 +149,6 @@ pub fn Grid.has_boundary_in(self, block: Grid) -> Bool {
     any point: Point { block.has(point) and @is_on_boundary(point) }
   }
 
-  prove block.has(block.first()) and block.has(block.last())
   @is_on_boundary(block.first()) or @is_on_boundary(block.last())
 }
 

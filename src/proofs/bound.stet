@@ -50,8 +50,8 @@ proof fn cauchy_schwarz(a: Int, b: Int, c: Int, x: Int, y: Int, z: Int) {
 
   // The two sides differ by the sum of these three squares.
   square_is_nonnegative(a * y - b * x)
-  square_is_nonnegative(a * z - c * x)
-  square_is_nonnegative(b * z - c * y)
+  square_is_nonnegative(a * z - c * x)  // This is the second square.
+  square_is_nonnegative(b * z - c * y)  // This is the third.
 }
 
 proof fn square_is_nonnegative(a: Int) { claim a * a >= 0 }
@@ -154,7 +154,7 @@ proof fn not_farther(
 
     // The 2 metres in the claim: one for rounding the slope, and one for rounding the curve.
     prove along * unit <= length * (slope.between(middle, point) + unit)
-    prove square_radius <= 2 * length * (square_radius / (2 * length) + 1)
+    prove square_radius <= 2 * length * (square_radius / (2 * length) + 1)  // This is the curve.
   }
 }
 
