@@ -12,6 +12,8 @@ const county: List<(Int, Int)> = [
   (8000, -31_000),
 ]
 
+const road: List<(Int, Int)> = [(-30_000, 0), (-10_000, 0), (5000, 0), (20_000, 0), (35_000, 0)]
+
 fn region(step: Int) -> Grid {
   across = Axis.covering(-50_000, 50_000, step)
   Grid { east: across, north: across, depth: Axis.covering(0, 30_000, step) }
@@ -99,7 +101,6 @@ test "a quake beyond any face of the grid is doubtful" {
 }
 
 test "schools along a straight road can't tell one side of it from the other" {
-  road = [(-30_000, 0), (-10_000, 0), (5000, 0), (20_000, 0), (35_000, 0)]
   tremor = model.felt_at(road, Point { east: 4000, north: 20_000, depth: 9000 }, 6000)
   found = locate(tremor, region(1000), 35_000, 0)
   rival = found.rival else panic("the mirror image fits as well")
@@ -108,4 +109,11 @@ test "schools along a straight road can't tell one side of it from the other" {
   // Every point of a circle around the road fits, so the rival needn't be the exact mirror image.
   expect rival.point.east == 4000 and rival.point.north * found.best.point.north < 0
   expect rival.point.north.pow(2) + rival.point.depth.pow(2) == 20_000.pow(2) + 9000.pow(2)
+}
+
+test "a tie on a far boundary is found, though a point inside fits as well" {
+  tremor = model.felt_at(road, Point { east: 4000, north: 20_000, depth: 9000 }, 6000)
+  north = each(Axis.covering(-20_000, 50_000, 1000), Axis.covering(-50_000, 20_000, 1000))
+  found = locate(tremor, Grid { ..region(1000), north }, 10_000, 0)
+  expect found.best.score == 0 and found.is_doubtful
 }
