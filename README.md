@@ -83,4 +83,4 @@ The tests send made-up files and options through the whole command, and compare 
 - src/search.stet has the search and its claims, src/bound.stet bounds a block, and src/fit.stet scores a point.
 - src/geometry.stet says what the claims mean by a distance and a grid's points, and src/wording.stet what a report has to say. The code has its own versions, which are proved to agree, so a change to the report's words goes in both.
 - src/model.tests and src/requests.tests have the plain model and the made-up quakes.
-- NOTES.md has the open questions about the spec.
+- NOTES.md has the rules that the spec doesn't give.
