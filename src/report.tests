@@ -17,7 +17,7 @@ fn report_of(found: Location, schools: [Text] = names) -> Text {
 }
 
 test "a report gives the location, the depth and each school's error" {
-  expect report_of(Location { best, is_doubtful: false, rival: none }) == """
+  expect report_of(Location { best, is_doubtful: false, rival: none, farthest: none }) == """
     Location  east -1.5 km, north 20 km
     Depth     9.001 km
     Began     1970-01-01T23:59:58.750Z
@@ -37,7 +37,7 @@ test "a report gives the location, the depth and each school's error" {
 
 test "a doubt and a rival are both shown" {
   rival = Fit { ..best, point: Point { ..place, north: -20_000 }, score: 130 }
-  expect report_of(Location { best, is_doubtful: true, rival }).contains("""
+  expect report_of(Location { best, is_doubtful: true, rival, farthest: none }).contains("""
 
     DOUBTFUL: the best fit is on the boundary of the grid, so the quake may lie outside it.
 
@@ -56,7 +56,7 @@ test "a length is shown exactly, with no zeros at the end" (metres: i32) {
 // The proof stops where the library lays the rows out.
 test "any name stays on one line with its own error" (schools: List<(Text, i32)>) {
   errors = schools.map(school => Int(school.1))
-  found = Location { best: Fit { ..best, errors }, is_doubtful: false, rival: none }
+  found = Location { best: Fit { ..best, errors }, is_doubtful: false, rival: none, farthest: none }
   lines = report_of(found, schools.map(school => school.0)).lines()
   expect lines[8].starts_with("School") and lines.size == 9 + schools.size
   for i, (name, error) in schools {
@@ -69,7 +69,7 @@ test "any name stays on one line with its own error" (schools: List<(Text, i32)>
 fn is_visible(byte: u8) -> Bool { byte is '!'..='~' }
 
 test "a school's name can't add lines or move the cursor" {
-  shown = report_of(Location { best, is_doubtful: false, rival: none }, [
+  shown = report_of(Location { best, is_doubtful: false, rival: none, farthest: none }, [
     "Ash",
     "École Birch",
     "Cedar",

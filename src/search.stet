@@ -1,4 +1,4 @@
-// Finds the best fit by halving blocks of ground, and discarding those that can't win.
+// Finds the best fit and its rivals by halving blocks of ground, and discarding any that can't win.
 import ./bound
 import ./fit { Fit, total_error }
 import ./geometry { is_in_grid, square_metres }
@@ -12,6 +12,7 @@ pub data Location {
   best: Fit,
   is_doubtful: Bool,  // The best fit is on the boundary, so there may be a better one outside.
   rival: Fit?,        // The best of the distant points, if it fits almost as well.
+  farthest: Fit?,     // The farthest point that fits almost as well, if it's beyond the rival.
 }
 
 // A point is distant if it's at least `distant` metres from the best fit.
@@ -51,11 +52,23 @@ pub fn locate(tremor: Survey, grid: Grid, distant: Radius, margin: Margin) -> Lo
 
   corner = fit.at(tremor, grid.first())
   everywhere = Region { grid, hole: corner.point, radius: 0 }
-  best = best_fit(tremor, everywhere, corner.score) else panic("the corner itself would do")
+  best = find(tremor, Goal { region: everywhere, max_score: corner.score })
+    else panic("the corner itself would do")
 
   far_away = Region { grid, hole: best.point, radius: distant }
-  rival = best_fit(tremor, far_away, best.score + margin * tremor.stations.size)
-  Location { best, is_doubtful: grid.is_on_boundary(best.point), rival }
+  almost_as_good = Goal { region: far_away, max_score: best.score + margin * tremor.stations.size }
+  rival = find(tremor, almost_as_good)
+
+  var farthest: Fit? = none
+  if rival is some(named) {
+    found = find(tremor, Goal { ..almost_as_good, prefers: :farthest })
+      else panic("the rival itself would do")
+    if square_distance(found.point, best.point) > square_distance(named.point, best.point) {
+      farthest = found
+    }
+  }
+
+  Location { best, is_doubtful: grid.is_on_boundary(best.point), rival, farthest }
 }
 
 // The points of a grid, apart from those that are less than `radius` from `hole`.
@@ -71,44 +84,72 @@ fn Region.is_outside_hole(self, point: Point) -> Bool {
 
 fn Region.may_overlap(self, block: Grid) -> Bool { @is_outside_hole(block.farthest(@hole)) }
 
-// Lower is better. Between equal scores the boundary comes first, so that a tie can't hide a doubt.
-fn rank(score: i128, is_on_boundary: Bool) -> i128 {
-  2 * score + if is_on_boundary { 0 } else { 1 }
+// The square of the distance from the hole to the block's farthest point.
+fn Region.square_reach(self, block: Grid) -> Int { square_distance(block.farthest(@hole), @hole) }
+
+// What a search looks for, among the region's points that score at most `max_score`.
+data Goal { region: Region, max_score: Int, prefers: Preference = :best }
+
+type Preference =
+  | best      // The lowest score, and then the boundary, so that a tie can't hide a doubt.
+  | farthest  // The farthest from the hole, and then the lowest score.
+
+spec fn Goal.allows(self, point: Point, score: Int) -> Bool {
+  @region.has(point) and score <= @max_score
 }
 
-// The best fit so far, and the rank that a point has to beat.
-data Leader { fit: Fit?, rank: i128 }
+// This is more than any score, so a score only decides between points that are equally far.
+const rank_per_square_metre: i128 = 1 << 63
 
-spec fn rank_of(tremor: Survey, region: Region, point: Point, start: Int) -> Int {
-  2 * total_error(tremor, point, start) + if region.grid.is_on_boundary(point) { 0 } else { 1 }
-}
-
-// Any fit that the leader has is a true one from the region, and has the leader's rank.
-spec fn Leader.is_sound(self, tremor: Survey, region: Region) -> Bool {
-  if @fit is some(best) {
-    region.has(best.point)
-      and best.is_true(tremor)
-      and @rank == rank_of(tremor, region, best.point, best.start)
-  } else {
-    true
+// Lower is better.
+fn Goal.rank(self, score: i128, square_from_hole: Int, is_on_boundary: Bool) -> i128 {
+  match @prefers {
+    :best => 2 * score + if is_on_boundary { 0 } else { 1 }
+    :farthest => score - rank_per_square_metre * square_from_hole
   }
 }
 
-// Returns none if every point of the region scores more than `max_score`.
-fn best_fit(tremor: Survey, region: Region, max_score: Int) -> Fit? {
-  claim if result is some(best) {
-    region.has(best.point) and best.is_true(tremor) and best.score <= max_score
+spec fn Goal.rank_of(self, point: Point, score: Int) -> Int {
+  match @prefers {
+    :best => 2 * score + if @region.grid.is_on_boundary(point) { 0 } else { 1 }
+    :farthest => score - rank_per_square_metre * square_metres(point, @region.hole)
+  }
+}
+
+// The preferred fit so far, and the rank that a point has to beat.
+data Leader { fit: Fit?, rank: i128 }
+
+// Any fit beats this.
+const unranked: i128 = 1 << 65
+
+// Any fit that the leader has is a true one that the goal allows, and has the leader's rank.
+spec fn Leader.is_sound(self, tremor: Survey, goal: Goal) -> Bool {
+  if @fit is some(found) {
+    goal.allows(found.point, found.score)
+      and found.is_true(tremor)
+      and found.has_best_start(tremor)
+      and @rank == goal.rank_of(found.point, found.score)
+  } else {
+    @rank == unranked
+  }
+}
+
+// Returns none if the goal allows no point.
+fn find(tremor: Survey, goal: Goal) -> Fit? {
+  claim if result is some(found) {
+    goal.allows(found.point, found.score) and found.is_true(tremor) and found.has_best_start(tremor)
   }
 
   claim every point: Point, start: Int {
-    if region.has(point) and total_error(tremor, point, start) <= max_score {
-      result is some(best)
-        and rank_of(tremor, region, best.point, best.start) <= rank_of(tremor, region, point, start)
+    if goal.allows(point, total_error(tremor, point, start)) {
+      result is some(found)
+        and goal.rank_of(found.point, found.score)
+          <= goal.rank_of(point, total_error(tremor, point, start))
     }
   }
 
-  var leader = Leader { fit: none, rank: rank(max_score + 1, true) }
-  explore(tremor, region, region.grid, edit leader)
+  var leader = Leader { fit: none, rank: unranked }
+  explore(tremor, goal, goal.region.grid, edit leader)
   leader.fit
 }
 
@@ -117,57 +158,65 @@ fn best_fit(tremor: Survey, region: Region, max_score: Int) -> Fit? {
 const times_per_call = 256
 
 // This goes depth first, so it needs next to no memory, however large the grid is.
-fn explore(tremor: Survey, region: Region, block: Grid, edit leader: Leader) {
-  proved require region.grid.holds(block), leader.is_sound(tremor, region)
-  claim leader.is_sound(tremor, region)
-  claim leader == old leader or (leader.fit is not none and leader.rank < old leader.rank)
+fn explore(tremor: Survey, goal: Goal, block: Grid, edit leader: Leader) {
+  proved require goal.region.grid.holds(block), leader.is_sound(tremor, goal)
+  claim leader.is_sound(tremor, goal) and leader.rank <= old leader.rank
   claim every point: Point, start: Int {
-    if block.has(point) and region.has(point) {
-      leader.rank <= rank_of(tremor, region, point, start)
+    if block.has(point) and goal.allows(point, total_error(tremor, point, start)) {
+      leader.rank <= goal.rank_of(point, total_error(tremor, point, start))
     }
   }
 
   decreases block.extent()
 
+  region = goal.region
   if not region.may_overlap(block) { return }
 
   is_small = block.count() * tremor.stations.size <= times_per_call
   halves = if is_small { none } else { block.halves() }
-  some((low, high)) = halves else return try_every_point(tremor, region, block, edit leader)
+  some((low, high)) = halves else return try_every_point(tremor, goal, block, edit leader)
 
   // The more promising half goes first, since what's found there may rule out the other.
   var first = (low, bound.least_score(tremor, low))
   var second = (high, bound.least_score(tremor, high))
-  if second.1 < first.1 { swap(edit first, edit second) }
+  is_high_first = match goal.prefers {
+    :best => second.1 < first.1
+    :farthest => region.square_reach(high) > region.square_reach(low)
+  }
+
+  if is_high_first { swap(edit first, edit second) }
 
   for (half, least_score) in [first, second] {
-    if rank(max(least_score, 0), region.grid.has_boundary_in(half)) < leader.rank {
-      explore(tremor, region, half, edit leader)
+    least_rank =
+      goal.rank(max(least_score, 0), region.square_reach(half), region.grid.has_boundary_in(half))
+    if least_score <= goal.max_score and least_rank < leader.rank {
+      explore(tremor, goal, half, edit leader)
     }
   }
 }
 
-fn try_every_point(tremor: Survey, region: Region, block: Grid, edit leader: Leader) {
-  proved require region.grid.holds(block), leader.is_sound(tremor, region)
-  claim leader.is_sound(tremor, region)
-  claim leader == old leader or (leader.fit is not none and leader.rank < old leader.rank)
+fn try_every_point(tremor: Survey, goal: Goal, block: Grid, edit leader: Leader) {
+  proved require goal.region.grid.holds(block), leader.is_sound(tremor, goal)
+  claim leader.is_sound(tremor, goal) and leader.rank <= old leader.rank
   claim every point: Point, start: Int {
-    if block.has(point) and region.has(point) {
-      leader.rank <= rank_of(tremor, region, point, start)
+    if block.has(point) and goal.allows(point, total_error(tremor, point, start)) {
+      leader.rank <= goal.rank_of(point, total_error(tremor, point, start))
     }
   }
 
+  region = goal.region
   fits = fit.at_each(tremor, block.points())
   for done, found in fits {
     invariant every i in 0..done {
-      if region.has(fits[i].point) {
-        leader.rank <= rank_of(tremor, region, fits[i].point, fits[i].start)
+      if goal.allows(fits[i].point, fits[i].score) {
+        leader.rank <= goal.rank_of(fits[i].point, fits[i].score)
       }
     }
 
-    found_rank = rank(found.score, region.grid.is_on_boundary(found.point))
-    if found_rank < leader.rank and region.is_outside_hole(found.point) {
-      leader = Leader { fit: found, rank: found_rank }
-    }
+    if found.score > goal.max_score or not region.is_outside_hole(found.point) { continue }
+
+    square_from_hole = square_distance(found.point, region.hole)
+    rank = goal.rank(found.score, square_from_hole, region.grid.is_on_boundary(found.point))
+    if rank < leader.rank { leader = Leader { fit: found, rank } }
   }
 }

@@ -59,6 +59,54 @@ test "the rival is the best distant point, if that's within the margin" (seed: u
   if found.rival is some(rival) { expect rivals.has(rival.point) }
 }
 
+test "the farthest is the best of the most distant points within the margin" (
+  seed: u64,
+  steps: Steps,
+) {
+  margin = each(0, 3, 50, 2000)
+  for (tremor, grid) in model.worlds(seed) {
+    found = locate(tremor, grid, steps * grid.east.step, margin)
+    rival = found.rival else {
+      expect found.farthest is none
+      continue
+    }
+
+    from = found.best.point
+    beyond = model.points(grid).filter(
+      point => model.square_metres(point, from) > model.square_metres(rival.point, from)
+        and model.score(tremor, point) <= found.best.score + margin * tremor.stations.size
+    )
+    expect found.farthest.map(far => (-model.square_metres(far.point, from), far.score))
+      == beyond.map(point => (-model.square_metres(point, from), model.score(tremor, point))).min()
+    if found.farthest is some(far) {
+      expect beyond.has(far.point) and far.score == model.score(tremor, far.point)
+    }
+  }
+}
+
+test "if all of 300 million points fit, the farthest corner is found by scoring only a few" {
+  found = locate(model.felt_at(county, source, 6000), region(100), 10_000, model.day_ms)
+  expect found.farthest?.point == Point { east: -50_000, north: 50_000, depth: 30_000 }
+  expect not found.is_doubtful
+  expect OldModule.travel_times.calls.sum(call => call.args.sources.size) < 20_000
+}
+
+test "of four corners that are equally far, the farthest is the one with the lowest score" {
+  middle = Point { east: each(-4000, 4000), north: each(-7000, 7000), depth: 9000 }
+  tremor = model.felt_at(county, middle, 6000)
+  grid = Grid {
+    ..region(1000),
+    east: Axis.covering(middle.east - 20_000, middle.east + 20_000, 1000),
+    north: Axis.covering(middle.north - 20_000, middle.north + 20_000, 1000),
+  }
+
+  corners = [grid.east.first, grid.east.last].flat_map(
+    east => [grid.north.first, grid.north.last].map(north => Point { east, north, depth: 30_000 })
+  )
+  expect locate(tremor, grid, 10_000, model.day_ms).farthest?.point
+    == corners.sorted_by(corner => model.score(tremor, corner))[0]
+}
+
 test "a quake is found among 300 million points by scoring only a few" {
   found = locate(model.felt_at(county, source, 6000), region(100), 10_000, 50)
   expect found.best.point == source and found.best.score == 0
@@ -78,13 +126,14 @@ test "classrooms in one building don't cost a call of C for each point" {
   expect OldModule.travel_times.calls.size < 1000
 }
 
-// A call costs far more than a travel time does. The search goes over the grid at most twice.
+// A call costs far more than a travel time does. The search goes over the grid twice, and once
+// more if there's a rival. Each pass may need a call, however small the grid is.
 test "however little is discarded, travel times are fetched many at a time" (seed: u64) {
   for (tremor, grid) in model.worlds(seed) {
     before = OldModule.travel_times.calls.size
-    _ = locate(tremor, grid, grid.east.step, 50)
+    passes = if locate(tremor, grid, grid.east.step, 50).rival is none { 2 } else { 3 }
     rays = model.points(grid).size * tremor.stations.size
-    expect OldModule.travel_times.calls.size - before <= 3 + 2 * rays / 64
+    expect OldModule.travel_times.calls.size - before <= 1 + passes + 2 * rays / 64
   }
 }
 
