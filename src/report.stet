@@ -24,7 +24,7 @@ pub fn text(read: Readings, grid: Grid, found: Location) -> Text {
 
   var out = summary(read, grid, found.best)
   if found.is_doubtful { out.add("\n{doubt}\n") }
-  out.add("\n{rival_line(found)}\n\n")
+  out.add("\n{rival_lines(found)}\n\n")
   prove out == wording.findings(read.first_arrival, grid, found)
   rows = error_rows(read.schools, found.best.errors)
   out.add(unicode.format_table(rows, [:left, :right]))
@@ -44,14 +44,24 @@ fn summary(read: Readings, grid: Grid, best: Fit) -> Text {
     """
 }
 
-fn rival_line(found: Location) -> Text {
+fn rival_lines(found: Location) -> Text {
   claim result == wording.rival(found)
 
   rival = found.rival else return "No distant point of the grid fits almost as well."
-  away = km(square_distance(rival.point, found.best.point).isqrt())
   """
-    A location {away} km away fits almost as well, with a score of {rival.score} ms:
-    {on_map(rival.point)}, depth {km(rival.point.depth)} km
+    A location {away(rival, found.best)} km away fits almost as well, with a score of {rival.score} ms:
+    {in_ground(rival.point)}
+    {farthest_lines(found)}
+    """
+}
+
+fn farthest_lines(found: Location) -> Text {
+  claim result == wording.farthest(found)
+
+  farthest = found.farthest else return "No farther point of the grid fits almost as well."
+  """
+    The farthest that fits almost as well is {away(farthest, found.best)} km away, with a score of {farthest.score} ms:
+    {in_ground(farthest.point)}
     """
 }
 
@@ -68,6 +78,10 @@ fn error_rows(schools: [Text], errors: [Int]) -> List<List<Text>> {
 }
 
 fn on_map(point: Point) -> Text { "east {km(point.east)} km, north {km(point.north)} km" }
+
+fn in_ground(point: Point) -> Text { "{on_map(point)}, depth {km(point.depth)} km" }
+
+fn away(other: Fit, from: Fit) -> Text { km(square_distance(other.point, from.point).isqrt()) }
 
 fn span(axis: Axis) -> Text { "{km(axis.first)} to {km(axis.last)} km" }
 

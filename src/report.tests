@@ -43,7 +43,21 @@ test "a doubt and a rival are both shown" {
 
     A location 40 km away fits almost as well, with a score of 130 ms:
     east -1.5 km, north -20 km, depth 9.001 km
+    No farther point of the grid fits almost as well.
 
+    """)
+}
+
+test "the farthest goes below the rival, even if it's less than a metre farther" {
+  rival = Fit { ..best, point: Point { ..place, north: -20_000 }, score: 130 }
+  farthest = Fit { ..best, point: Point { ..rival.point, east: -1250 }, score: 140 }
+  expect report_of(Location { best, is_doubtful: false, rival, farthest }).contains("""
+    A location 40 km away fits almost as well, with a score of 130 ms:
+    east -1.5 km, north -20 km, depth 9.001 km
+    The farthest that fits almost as well is 40 km away, with a score of 140 ms:
+    east -1.25 km, north -20 km, depth 9.001 km
+
+    School
     """)
 }
 

@@ -129,7 +129,7 @@ fn best_lines(point: Point) -> Text {
   "Location  {on_map(point)}\nDepth     {km(point.depth)} km\n"
 }
 
-fn rival_line(point: Point) -> Text { "{on_map(point)}, depth {km(point.depth)} km\n" }
+fn place_line(point: Point) -> Text { "{on_map(point)}, depth {km(point.depth)} km" }
 
 fn is_on_face(point: Point, grid: Grid) -> Bool {
   [(point.east, grid.east), (point.north, grid.north), (point.depth, grid.depth)].any(
@@ -171,15 +171,34 @@ pub fn Request.expected_report(self, shown: Str) -> Text {
     ((point, other)) => model.square_metres(point, best) >= @distant * @distant
       and other <= score + @margin * @stations.size
   )
-  if winner(rivals, point => shown.contains("\n{rival_line(point)}")) is some((rival, other)) {
+  shown_places = shown.lines().filter(line => line.starts_with("east "))
+  if winner(rivals, point => shown_places.first() == place_line(point)) is some((rival, other)) {
     away = km(model.square_metres(rival, best).isqrt())
     out.add("A location {away} km away fits almost as well, with a score of {other} ms:\n")
-    out.add(rival_line(rival))
+    out.add("{place_line(rival)}\n")
+    out.add(farthest_lines(rivals, best, rival, shown_places.get(1)))
   } else {
     out.add("No distant point of the grid fits almost as well.\n")
   }
 
   "{out}\n{errors_table(@schools, starts.map(implied => implied - start))}"
+}
+
+fn farthest_lines(rivals: [(Point, Int)], best: Point, named: Point, shown: Str?) -> Text {
+  most = rivals.map(((point, _)) => model.square_metres(point, best)).max()
+    else panic("one of them was named")
+  if most == model.square_metres(named, best) {
+    return "No farther point of the grid fits almost as well.\n"
+  }
+
+  equally_far = rivals.filter(((point, _)) => model.square_metres(point, best) == most)
+  (farthest, score) =
+    winner(equally_far, point => shown == place_line(point)) else panic("one of them is that far")
+  """
+    The farthest that fits almost as well is {km(most.isqrt())} km away, with a score of {score} ms:
+    {place_line(farthest)}
+
+    """
 }
 
 fn errors_table(schools: [Text], errors: [Int]) -> Text {

@@ -2,7 +2,7 @@
 import time
 import ./fit { Fit }
 import ./geometry { square_metres }
-import ./ground { Grid }
+import ./ground { Grid, Point }
 import ./search { Location }
 
 // Everything above the table of schools.
@@ -37,10 +37,22 @@ spec fn doubt(found: Location) -> [u8] {
 
 pub spec fn rival(found: Location) -> [u8] {
   other = found.rival else return "No distant point of the grid fits almost as well."
-  point = other.point
-  ("A location " + km(square_metres(found.best.point, point).isqrt()) + " km away")
+  ("A location " + km(square_metres(found.best.point, other.point).isqrt()) + " km away")
     + (" fits almost as well, with a score of " + signed_decimal(other.score) + " ms:\n")
-    + ("east " + km(point.east) + " km, north " + km(point.north) + " km")
+    + (place(other.point) + "\n")
+    + farthest(found)
+}
+
+pub spec fn farthest(found: Location) -> [u8] {
+  other = found.farthest else return "No farther point of the grid fits almost as well."
+  "The farthest that fits almost as well is "
+    + (km(square_metres(found.best.point, other.point).isqrt()) + " km away")
+    + (", with a score of " + signed_decimal(other.score) + " ms:\n")
+    + place(other.point)
+}
+
+spec fn place(point: Point) -> [u8] {
+  ("east " + km(point.east) + " km, north " + km(point.north) + " km")
     + (", depth " + km(point.depth) + " km")
 }
 
