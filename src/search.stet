@@ -36,6 +36,7 @@ pub fn locate(tremor: Survey, grid: Grid, distant: Radius, margin: Margin) -> Lo
   claim if result.rival is some(rival) {
     is_in_grid(rival.point, grid)
       and rival.is_true(tremor)
+      and rival.has_best_start(tremor)
       and square_metres(rival.point, result.best.point) >= distant * distant
       and rival.score <= result.best.score + margin * tremor.stations.size
   }
@@ -47,6 +48,35 @@ pub fn locate(tremor: Survey, grid: Grid, distant: Radius, margin: Margin) -> Lo
         and square_metres(point, result.best.point) >= distant * distant
         and total_error(tremor, point, start) <= result.best.score + margin * tremor.stations.size {
       result.rival is some(rival) and rival.score <= total_error(tremor, point, start)
+    }
+  }
+
+  // The farthest is almost as good too, has its point's own score, and lies beyond a rival.
+  claim if result.farthest is some(far) {
+    is_in_grid(far.point, grid)
+      and far.is_true(tremor)
+      and far.has_best_start(tremor)
+      and far.score <= result.best.score + margin * tremor.stations.size
+      and result.rival is some(rival)
+      and square_metres(far.point, result.best.point)
+        > square_metres(rival.point, result.best.point)
+  }
+
+  // No point that's as far away has a lower score.
+  claim every point: Point, start: Int {
+    if result.farthest is some(far)
+        and is_in_grid(point, grid)
+        and square_metres(point, result.best.point) >= square_metres(far.point, result.best.point) {
+      far.score <= total_error(tremor, point, start)
+    }
+  }
+
+  // If a distant location is named, nothing that's almost as good lies beyond the last one named.
+  claim every point: Point, start: Int {
+    if (result.farthest else result.rival) is some(last)
+        and is_in_grid(point, grid)
+        and total_error(tremor, point, start) <= result.best.score + margin * tremor.stations.size {
+      square_metres(point, result.best.point) <= square_metres(last.point, result.best.point)
     }
   }
 
