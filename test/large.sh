@@ -12,7 +12,7 @@ schools() {
       east = sprintf("%.3f", ((i * 0.7548776662) % 1 - 0.5) * side)
       north = sprintf("%.3f", ((i * 0.5698402910) % 1 - 0.5) * side)
       seconds = sqrt((east - 40) ^ 2 + (north + 25) ^ 2 + 81) / 6 + (i * i * 0.618034) % 1 * noise / 1000
-      printf "School %d,%s,%s,2027-01-06T10:15:%06.3fZ\n", i, east, north, seconds
+      printf "School %d,%s,%s,2027-01-06T10:%d:%06.3fZ\n", i, east, north, 15 + int(seconds / 60), seconds % 60
     }
   }'
 }
@@ -38,6 +38,14 @@ expect_report 'Score     0 ms' tremor.csv \
 
 schools 20000 120 20 > tremor.csv
 expect_report 'east 40 km, north -25 km' tremor.csv
+
+# Trying all of these 260 million points would take many minutes.
+schools 200 800 80 > tremor.csv
+timeout 10 "$PROGRAM" tremor.csv > out || { echo "200 schools failed, or took over 10 s"; exit 1; }
+expect_report 'fits almost as well is 14 km away, with a score of 13670 ms' tremor.csv
+
+# Every point fits, so the farthest is a corner.
+expect_report 'east -446 km, north 447 km, depth 40 km' tremor.csv --margin 86400000
 
 # Every number is at one of its limits.
 cat > tremor.csv <<'END'
