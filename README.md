@@ -32,6 +32,15 @@ The input is CSV, from a file or standard input. Places are in kilometres on any
 
 A positive error means that the tremor came later than predicted, so Glen Road should check its clock. The score is the sum of the errors, ignoring their signs. A best fit on any face of the grid is marked `DOUBTFUL`, as it is with `--east -20:5`.
 
+If distant points fit almost as well, the report names the best of them, and then the farthest, which says how far off the location may be. Five schools along a road can't tell one side of it from the other:
+
+    A location 10.965 km away fits almost as well, with a score of 131 ms:
+    east 25.5 km, north 7.5 km, depth 31.5 km
+    The farthest that fits almost as well is 61.302 km away, with a score of 356 ms:
+    east 23.5 km, north -37.5 km, depth 0 km
+
+If none is farther than the first, it says `No farther point of the grid fits almost as well.` Only the grid is searched, so if the farthest is at its side or bottom, a larger grid may have a farther one.
+
 | Option | Default | Meaning |
 |-|-|-|
 | `--speed KM/S` | 6 | The wave's speed |
@@ -44,7 +53,18 @@ A positive error means that the tremor came later than predicted, so Glen Road s
 
 It exits with 0 for a location, even a doubtful one, 1 for too few stations, 2 for bad input or options, 3 if the report couldn't be written, and 4 if `--check` finds a different score.
 
-The example's 8 million points take about 5 ms, where the old search takes 0.6 s. Blocks that tie to within a few milliseconds can't be discarded. So if all the stations are within a few hundred metres, it can be slower than the old search: four classrooms 10 m apart take 2.5 s, against 0.3 s. A fine step can then be very slow. That starts at about 100 m for such stations, and at 10 m for schools across a town.
+These times are with the default options, and include finding the farthest location, which usually adds little.
+
+| Stations | Points | Time |
+|-|-|-|
+| The example | 8 million | 5 ms, where the old search takes 0.6 s |
+| Five schools along a road | 5 million | 10 ms |
+| 200 schools across 800 km | 260 million | 12 ms |
+| 200 schools along an 800 km road | 30 million | 60 ms |
+| 200 schools in just two towns, 1,100 km apart | 270 million | 2.5 s |
+| Four classrooms 10 m apart | 3 million | 2 s, where the old search takes 0.3 s |
+
+The score is always exact, and blocks that tie to within a few milliseconds can't be discarded. So if all the stations are within a few hundred metres, it can be slower than the old search. A fine step can then be very slow. That starts at about 100 m for such stations, and at 10 m for schools across a town. Clocks that are seconds out make more ties too: with those, the two towns take about 10 s.
 
 ## What's proved
 These hold for any input and options, in a run that finishes.
@@ -60,9 +80,11 @@ These hold for any input and options, in a run that finishes.
 - Each station's error is the true one for that location and start time, and the score is their sum, ignoring signs.
 - The fit is doubtful just when it's on the boundary. A fit that isn't doubtful scores less than every point on the boundary.
 - A distant location is found just when one fits within the margin, and it's the best of those.
+- When there is one, no point of the grid that fits within the margin is farther from the best fit than the farthest location that's named. A second is named only if it's farther than the first, and no point that's as far has a lower score.
+- Each of those locations is a point of the grid, fits within the margin and has its own true score.
 
 **What's printed**
-- The report has the location, score and grid as they were found, with no coordinate rounded. It has the DOUBTFUL line just when the fit is doubtful, and a distant location's place, distance and score just when one was found.
+- The report has the location, score and grid as they were found, with no coordinate rounded. It has the DOUBTFUL line just when the fit is doubtful, and a distant location's place, distance and score just when one was found. Below that it has the same for the farthest, or the line that says that none is farther.
 - The start time is in the years 0 to 9999, so it can be written as a date.
 - Each school has one row in the table, with its own name and its own error. The proof stops where libraries line up those rows, and write the start time as a date.
 - The output is that report and nothing else. With `--check`, it's only printed if the old search gave the same score for the same stations, speed and grid, and a last line says so.
