@@ -208,6 +208,7 @@ pub fn Grid.points(self) -> List<Point> {
     invariant has_every_point(points, easts[..i], norths, depths)
 
     for j, north in norths {
+      // The earlier easts stay complete, while this one is filled in.
       invariant has_every_point(points, easts[..i], norths, depths)
       invariant has_every_point(points, [east], norths[..j], depths)
 
