@@ -1,20 +1,26 @@
 # Notes
 
 ## Rules that must always hold
-1. The best score is the one that the old search finds on the same grid. No ground is thrown away that could have fitted better.
-2. The location is a point of the grid, and the score shown is the sum of the timing errors shown for it.
+1. The best score is the lowest that the old search finds on the same grid at any of the speeds that I asked for. No ground is thrown away that could have fitted better.
+2. The location is a point of the grid. The timing errors shown are those of the point and speed shown, and the score shown is their sum.
 3. With too few stations, I get a refusal and no location.
-4. A best fit on the grid's boundary is marked as doubtful, even if a point inside ties with it.
-5. If a distant location fits almost as well, I'm told. One that I'm told about really is distant, and really does fit almost as well.
-6. The stations that are searched are my file's rows, and the grid is the one that I asked for.
-7. The report shows the score, any distant location and each school's error as they were found, beside the right names.
-8. When I'm told of a distant location, no point of the grid that fits almost as well is farther from the best fit than the farthest one that I'm told of.
+4. A best fit on the grid's boundary is marked as doubtful, even if a point inside ties with it. A report with no DOUBTFUL line scores less than every point on the boundary at every speed, and less than every point at the first or last speed of a range.
+5. If a distant location fits almost as well, at any speed, I'm told. One that I'm told about really is distant, and really does fit almost as well.
+6. The stations that are searched are my file's rows, and the grid and the speeds are the ones that I asked for.
+7. The report shows the score, any distant location, any speeds and each school's error as they were found, beside the right names.
+8. When I'm told of a distant location, no point of the grid that fits almost as well, at any speed, is farther from the best fit than the farthest one that I'm told of.
 9. That one is a point of the grid, it really does fit almost as well, and the distance and score shown are its own.
+10. No speed that fits almost as well lies outside the slowest and fastest that I'm told of, and both of those really do fit.
 
 ## Other rules
 - legacy/ is the schools' old module.
 - The score is the sum of the schools' timing errors in whole milliseconds, ignoring their signs, at the start time that makes that sum least. It stays exact when stations are close together, even though that's slower.
-- Four different places are needed. Stations count as different places however close they are.
+- Four different places are needed, or five with a range of speeds. Stations count as different places however close they are.
+- The speeds are LOW and every step from it that doesn't pass HIGH, and there may be at most 200. A range is two or more of them. With just one, however it's written, the report says nothing of speed, though `--speed-step` still has to be from 0.001 to 20 km/s.
+- The best fit is the point and speed with the lowest score. Ties go to a point on the boundary, then to the first or last speed, then to the slower speed, and then to any. The DOUBTFUL lines are about that fit, so a tie between the boundary and an end of the range may show only the boundary's.
+- A best fit at the first or last speed that was tried is doubtful. So with just two speeds, every fit is.
+- A distant point's score is its lowest at any speed. It's shown with the slowest speed that gives that score, even if the last speed does too.
+- A speed fits almost as well if any point of the grid, near or distant, fits almost as well at that speed.
 - All six faces of the grid are its boundary, including the surface.
 - A point is distant if it's at least `--distant` from the best fit. It fits almost as well if its score is worse by at most `--margin` for each school, so a score exactly at the margin counts. The defaults are 10 km and 50 ms.
 - Of the distant points that fit almost as well, the report names the one that fits best, and then the one that's farthest from the best fit. If none is farther than the first, one line says so in place of the second. If there are no such points, nothing is said of a farthest.
@@ -26,11 +32,11 @@
 - Arrivals that are more than a day apart are refused, since they can't be the same tremor.
 - Every row needs an arrival time. Other columns are ignored, but two with the same name are refused. An empty line is skipped, and so is a full row of empty cells below the header. A line of only spaces is refused.
 - Leap seconds aren't counted, so 23:59:60 is read as the second after it.
-- Two rows may share a name or a place. Both count in the score, but one place counts once toward the four.
+- Two rows may share a name or a place. Both count in the score, but one place counts once toward the four or five.
 - The grid starts at LOW, and ends at the last step that doesn't pass HIGH. That last point is its boundary. If an axis has only one or two points, as with a fixed depth, every fit is doubtful.
 - The distance to another location is a straight line, which includes depth. So it may lie directly below the best fit. Distances are compared exactly, and shown rounded down to a metre, so the farthest may show the same distance as the location above it.
 - With an even number of stations, several start times can give the best score. The latest is shown.
 - An arrival outside the years 1 to 9999 in UTC is refused, so that the start time can always be written as a date.
 - A school's name has at most 500 characters, and may be empty.
 - A control character in a school's name is shown as U+FFFD, so a name can't add a line to the report.
-- If `--check` finds a different score, no report is printed.
+- `--check` compares the lowest of the old search's scores at all the speeds. If that's different, no report is printed.
