@@ -72,17 +72,18 @@ fn view(station: Station, speed: Speed, middle: Point, square_radius: Int) -> Vi
   }
 }
 
-// No point of the block scores less than this. It's negative if the block is too large to judge.
-pub fn least_score(tremor: Survey, block: Grid) -> i128 {
+// At this speed, no point of the block scores less than the result. It's negative if the block is
+// too large to judge.
+pub fn least_score(tremor: Survey, speed: Speed, block: Grid) -> i128 {
   claim never panics
   claim every point: Point, start: Int {
-    if block.has(point) { result <= total_error(tremor, point, start) }
+    if block.has(point) { result <= total_error(tremor, speed, point, start) }
   }
 
   middle = block.middle()
   corner = block.farthest(middle)
   square_radius = square_distance(corner, middle)
-  var views = tremor.stations.map(station => view(station, tremor.speed, middle, square_radius))
+  var views = tremor.stations.map(station => view(station, speed, middle, square_radius))
   spec unsorted = views
 
   // Any two halves give a true bound, and this order gives the best one near the middle.
@@ -102,14 +103,14 @@ pub fn least_score(tremor: Survey, block: Grid) -> i128 {
   fall = fall_east + fall_north + fall_down
   prove every point: Point, start: Int {
     if block.has(point) {
-      at_middle - fall <= total_error(tremor, point, start) * tremor.speed
+      at_middle - fall <= total_error(tremor, speed, point, start) * speed
     }
   } by {
     if block.has(point) {
-      prove every seen in views { seen.holds_at(point, tremor.speed, middle) }
-      halves_apart(views, half, tremor.speed, middle, point, start)
-      prove errors(views, tremor.speed, point, start) == total_error(tremor, point, start) by {
-        same_errors(tremor, unsorted, views, point, start)
+      prove every seen in views { seen.holds_at(point, speed, middle) }
+      halves_apart(views, half, speed, middle, point, start)
+      prove errors(views, speed, point, start) == total_error(tremor, speed, point, start) by {
+        same_errors(tremor, speed, unsorted, views, point, start)
       }
 
       prove 1000 * east * (point.east - middle.east) <= unit * fall_east
@@ -118,7 +119,7 @@ pub fn least_score(tremor: Survey, block: Grid) -> i128 {
     }
   }
 
-  (at_middle - fall + tremor.speed - 1).floor_div(tremor.speed)
+  (at_middle - fall + speed - 1).floor_div(speed)
 }
 
 // How many millimetres a slope can fall within so many metres either way, rounded up.

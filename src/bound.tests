@@ -16,7 +16,7 @@ fn cube(corner: Point, side: Int, step: Int) -> Grid {
 
 test "no point of a block scores less than its bound" (seed: u64) {
   for (tremor, grid) in model.worlds(seed) {
-    bound = least_score(tremor, grid)
+    bound = least_score(tremor, tremor.speed, grid)
     expect model.points(grid).all(point => bound <= model.score(tremor, point))
   }
 }
@@ -27,11 +27,13 @@ test "the bound of a single point only loses a little to rounding" (seed: u64) {
   // Each pair of stations may lose 2 ms, and the time that a wave takes to go a few metres.
   rounding = tremor.stations.size / 2 * (2 + 6000.ceil_div(tremor.speed))
   for point in model.points(grid).first_items(20) {
-    expect 0 <= model.score(tremor, point) - least_score(tremor, cube(point, 0, 1)) <= rounding
+    expect 0
+      <= model.score(tremor, point) - least_score(tremor, tremor.speed, cube(point, 0, 1))
+      <= rounding
   }
 }
 
 test "a block larger than the town is ruled out, if it lies in the wrong direction" {
   block = cube(Point { east: -50_000, north: 20_000, depth: 0 }, 10_000, 1000)
-  expect least_score(model.felt_at(town, source, 6000), block) > 1000
+  expect least_score(model.felt_at(town, source, 6000), 6000, block) > 1000
 }

@@ -1,4 +1,4 @@
-// How well a point explains the arrivals.
+// How well a point and a wave speed explain the arrivals.
 //
 // If the quake was at a given point, each station implies a start time: its arrival, less the
 // travel time. The point's score says how far those times are from agreeing.
@@ -9,6 +9,7 @@ import ./survey { Station, Survey }
 // Times are in milliseconds, and `start` is on the same clock as the arrivals.
 pub data Fit {
   point: Point,
+  speed: Speed,
   start: Int,
   errors: List<Int>,  // For each station, how much later the tremor came than predicted.
   score: Int,
@@ -18,61 +19,69 @@ pub spec fn implied_start(station: Station, speed: Speed, point: Point) -> Int {
   station.arrival - travel_ms(point, station.place, speed)
 }
 
-// The sum of the timing errors, if the quake began at this point and time.
-pub spec fn total_error(tremor: Survey, point: Point, start: Int) -> Int {
+// The sum of the timing errors, if a wave of this speed began at this point and time.
+pub spec fn total_error(tremor: Survey, speed: Speed, point: Point, start: Int) -> Int {
   claim result >= 0
 
-  tremor.stations.sum(station => (implied_start(station, tremor.speed, point) - start).abs())
+  tremor.stations.sum(station => (implied_start(station, speed, point) - start).abs())
 }
 
-// The fit's errors are the true ones for its point and start time, and its score is their sum.
-// Its start time is one that a station implies.
+// The fit's errors are the true ones for its point, speed and start time, and its score is their
+// sum. Its start time is one that a station implies.
 pub spec fn Fit.is_true(self, tremor: Survey) -> Bool {
-  @errors == tremor.stations.map(station => implied_start(station, tremor.speed, @point) - @start)
+  @errors == tremor.stations.map(station => implied_start(station, @speed, @point) - @start)
     and @score == @errors.sum(error => error.abs())
-    and @score == total_error(tremor, @point, @start)
-    and any station in tremor.stations { @start == implied_start(station, tremor.speed, @point) }
+    and @score == total_error(tremor, @speed, @point, @start)
+    and any station in tremor.stations { @start == implied_start(station, @speed, @point) }
 }
 
 // No other start time suits the fit's point better, and of those that tie, it has the latest.
 pub spec fn Fit.has_best_start(self, tremor: Survey) -> Bool {
   every other: Int {
-    @score + Int(other > @start) <= total_error(tremor, @point, other)
+    @score + Int(other > @start) <= total_error(tremor, @speed, @point, other)
   }
 }
 
-pub fn at(tremor: Survey, point: Point) -> Fit {
-  claim result.point == point and result.is_true(tremor) and result.has_best_start(tremor)
+pub fn at(tremor: Survey, speed: Speed, point: Point) -> Fit {
+  claim result.point == point and result.speed == speed
+  claim result.is_true(tremor) and result.has_best_start(tremor)
 
-  at_each(tremor, [point])[0]
+  at_each(tremor, speed, [point])[0]
 }
 
 // This makes one call of C, however many points there are.
-pub fn at_each(tremor: Survey, points: [Point]) -> List<Fit> {
+pub fn at_each(tremor: Survey, speed: Speed, points: [Point]) -> List<Fit> {
   claim result.size == points.size
   claim every i, found in result {
-    found.point == points[i] and found.is_true(tremor) and found.has_best_start(tremor)
+    found.point == points[i]
+      and found.speed == speed
+      and found.is_true(tremor)
+      and found.has_best_start(tremor)
   }
 
   places = tremor.stations.map(station => station.place)
-  times = OldModule.travel_times(points, places, tremor.speed)
-  List.filled_by(points.size, i => from_times(tremor, points[i], times[i]))
+  times = OldModule.travel_times(points, places, speed)
+  List.filled_by(points.size, i => from_times(tremor, speed, points[i], times[i]))
 }
 
-fn from_times(tremor: Survey, point: Point, times: [TravelTime]) -> Fit {
+fn from_times(tremor: Survey, speed: Speed, point: Point, times: [TravelTime]) -> Fit {
   proved require times.size == tremor.stations.size
   proved require every i, station in tremor.stations {
-    times[i] == travel_ms(point, station.place, tremor.speed)
+    times[i] == travel_ms(point, station.place, speed)
   }
 
-  claim result.point == point and result.is_true(tremor) and result.has_best_start(tremor)
+  claim result.point == point and result.speed == speed
+  claim result.is_true(tremor) and result.has_best_start(tremor)
 
   starts = List.filled_by(times.size, i => tremor.stations[i].arrival - times[i])
-  prove starts == tremor.stations.map(station => implied_start(station, tremor.speed, point))
-  prove every other: Int { spread(starts, other) == total_error(tremor, point, other) }
+  prove starts == tremor.stations.map(station => implied_start(station, speed, point))
+  prove every other: Int {
+    spread(starts, other) == total_error(tremor, speed, point, other)
+  }
+
   start = median(starts)
   errors = starts.map(implied => implied - start)
-  Fit { point, start, errors, score: errors.sum(error => error.abs()) }
+  Fit { point, speed, start, errors, score: errors.sum(error => error.abs()) }
 }
 
 // No other time has a smaller total distance to these times, and no later one ties.

@@ -3,7 +3,7 @@ import ./readings { Km }
 
 const place = Point { east: -1500, north: 20_000, depth: 9001 }
 const names: List<Text> = ["Ash", "École Birch", "Cedar", "Dale"]
-const best = Fit { point: place, start: -1250, errors: [0, 120, -7, 0], score: 127 }
+const best = Fit { point: place, speed: 6000, start: -1250, errors: [0, 120, -7, 0], score: 127 }
 
 fn report_of(found: Location, schools: [Text] = names) -> Text {
   read = Readings {

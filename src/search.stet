@@ -20,7 +20,9 @@ pub fn locate(tremor: Survey, grid: Grid, distant: Radius, margin: Margin) -> Lo
   // The best fit is a point of the grid, and no point does better, whenever the quake began.
   claim is_in_grid(result.best.point, grid) and result.best.is_true(tremor)
   claim every point: Point, start: Int {
-    if is_in_grid(point, grid) { result.best.score <= total_error(tremor, point, start) }
+    if is_in_grid(point, grid) {
+      result.best.score <= total_error(tremor, tremor.speed, point, start)
+    }
   }
 
   // A fit is doubtful if it's on the boundary, and one that isn't beats the whole boundary
@@ -28,7 +30,7 @@ pub fn locate(tremor: Survey, grid: Grid, distant: Radius, margin: Margin) -> Lo
   claim result.is_doubtful == grid.can_be_left_from(result.best.point)
   claim every point: Point, start: Int {
     if not result.is_doubtful and is_in_grid(point, grid) and grid.can_be_left_from(point) {
-      result.best.score < total_error(tremor, point, start)
+      result.best.score < total_error(tremor, tremor.speed, point, start)
     }
   }
 
@@ -46,8 +48,9 @@ pub fn locate(tremor: Survey, grid: Grid, distant: Radius, margin: Margin) -> Lo
   claim every point: Point, start: Int {
     if is_in_grid(point, grid)
         and square_metres(point, result.best.point) >= distant * distant
-        and total_error(tremor, point, start) <= result.best.score + margin * tremor.stations.size {
-      result.rival is some(rival) and rival.score <= total_error(tremor, point, start)
+        and total_error(tremor, tremor.speed, point, start)
+          <= result.best.score + margin * tremor.stations.size {
+      result.rival is some(rival) and rival.score <= total_error(tremor, tremor.speed, point, start)
     }
   }
 
@@ -67,7 +70,7 @@ pub fn locate(tremor: Survey, grid: Grid, distant: Radius, margin: Margin) -> Lo
     if result.farthest is some(far)
         and is_in_grid(point, grid)
         and square_metres(point, result.best.point) >= square_metres(far.point, result.best.point) {
-      far.score <= total_error(tremor, point, start)
+      far.score <= total_error(tremor, tremor.speed, point, start)
     }
   }
 
@@ -75,12 +78,13 @@ pub fn locate(tremor: Survey, grid: Grid, distant: Radius, margin: Margin) -> Lo
   claim every point: Point, start: Int {
     if (result.farthest else result.rival) is some(last)
         and is_in_grid(point, grid)
-        and total_error(tremor, point, start) <= result.best.score + margin * tremor.stations.size {
+        and total_error(tremor, tremor.speed, point, start)
+          <= result.best.score + margin * tremor.stations.size {
       square_metres(point, result.best.point) <= square_metres(last.point, result.best.point)
     }
   }
 
-  corner = fit.at(tremor, grid.first())
+  corner = fit.at(tremor, tremor.speed, grid.first())
   everywhere = Region { grid, hole: corner.point, radius: 0 }
   best = find(tremor, Goal { region: everywhere, max_score: corner.score })
     else panic("the corner itself would do")
@@ -171,10 +175,10 @@ fn find(tremor: Survey, goal: Goal) -> Fit? {
   }
 
   claim every point: Point, start: Int {
-    if goal.allows(point, total_error(tremor, point, start)) {
+    if goal.allows(point, total_error(tremor, tremor.speed, point, start)) {
       result is some(found)
         and goal.rank_of(found.point, found.score)
-          <= goal.rank_of(point, total_error(tremor, point, start))
+          <= goal.rank_of(point, total_error(tremor, tremor.speed, point, start))
     }
   }
 
@@ -192,8 +196,8 @@ fn explore(tremor: Survey, goal: Goal, block: Grid, edit leader: Leader) {
   proved require goal.region.grid.holds(block), leader.is_sound(tremor, goal)
   claim leader.is_sound(tremor, goal) and leader.rank <= old leader.rank
   claim every point: Point, start: Int {
-    if block.has(point) and goal.allows(point, total_error(tremor, point, start)) {
-      leader.rank <= goal.rank_of(point, total_error(tremor, point, start))
+    if block.has(point) and goal.allows(point, total_error(tremor, tremor.speed, point, start)) {
+      leader.rank <= goal.rank_of(point, total_error(tremor, tremor.speed, point, start))
     }
   }
 
@@ -207,8 +211,8 @@ fn explore(tremor: Survey, goal: Goal, block: Grid, edit leader: Leader) {
   some((low, high)) = halves else return try_every_point(tremor, goal, block, edit leader)
 
   // The more promising half goes first, since what's found there may rule out the other.
-  var first = (low, bound.least_score(tremor, low))
-  var second = (high, bound.least_score(tremor, high))
+  var first = (low, bound.least_score(tremor, tremor.speed, low))
+  var second = (high, bound.least_score(tremor, tremor.speed, high))
   is_high_first = match goal.prefers {
     :best => second.1 < first.1
     :farthest => region.square_reach(high) > region.square_reach(low)
@@ -229,13 +233,13 @@ fn try_every_point(tremor: Survey, goal: Goal, block: Grid, edit leader: Leader)
   proved require goal.region.grid.holds(block), leader.is_sound(tremor, goal)
   claim leader.is_sound(tremor, goal) and leader.rank <= old leader.rank
   claim every point: Point, start: Int {
-    if block.has(point) and goal.allows(point, total_error(tremor, point, start)) {
-      leader.rank <= goal.rank_of(point, total_error(tremor, point, start))
+    if block.has(point) and goal.allows(point, total_error(tremor, tremor.speed, point, start)) {
+      leader.rank <= goal.rank_of(point, total_error(tremor, tremor.speed, point, start))
     }
   }
 
   region = goal.region
-  fits = fit.at_each(tremor, block.points())
+  fits = fit.at_each(tremor, tremor.speed, block.points())
   for done, found in fits {
     invariant every i in 0..done {
       if goal.allows(fits[i].point, fits[i].score) {

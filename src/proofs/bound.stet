@@ -223,7 +223,14 @@ proof fn halves_apart(
   mul_nonnegative(errors(odd_one, speed, point, start), speed)
 }
 
-proof fn same_errors(tremor: Survey, unsorted: [View], views: [View], point: Point, start: Int) {
+proof fn same_errors(
+  tremor: Survey,
+  speed: Speed,
+  unsorted: [View],
+  views: [View],
+  point: Point,
+  start: Int,
+) {
   require unsorted.map(seen => seen.station) == tremor.stations, is_permutation(unsorted, views)
-  claim errors(views, tremor.speed, point, start) == total_error(tremor, point, start)
+  claim errors(views, speed, point, start) == total_error(tremor, speed, point, start)
 }
