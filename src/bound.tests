@@ -16,7 +16,7 @@ fn cube(corner: Point, side: Int, step: Int) -> Grid {
 
 test "no point of a block scores less than its bound" (seed: u64) {
   for (tremor, grid) in model.worlds(seed) {
-    bound = least_score(tremor, tremor.speed, grid)
+    bound = least_score(tremor, tremor.speeds.first, grid)
     expect model.points(grid).all(point => bound <= model.score(tremor, point))
   }
 }
@@ -25,10 +25,10 @@ test "the bound of a single point only loses a little to rounding" (seed: u64) {
   (tremor, grid) = model.small_world(seed)
 
   // Each pair of stations may lose 2 ms, and the time that a wave takes to go a few metres.
-  rounding = tremor.stations.size / 2 * (2 + 6000.ceil_div(tremor.speed))
+  rounding = tremor.stations.size / 2 * (2 + 6000.ceil_div(tremor.speeds.first))
   for point in model.points(grid).first_items(20) {
     expect 0
-      <= model.score(tremor, point) - least_score(tremor, tremor.speed, cube(point, 0, 1))
+      <= model.score(tremor, point) - least_score(tremor, tremor.speeds.first, cube(point, 0, 1))
       <= rounding
   }
 }

@@ -9,21 +9,21 @@ test "one late clock shows as that station's error alone" {
   var stations = model.felt_at(places, source, 6000).stations
   for edit station in stations { station.arrival += 5000 }
   stations[1].arrival += 700
-  expect at(Survey(stations, 6000), 6000, source)
+  expect at(Survey(stations, model.only(6000)), 6000, source)
     == Fit { point: source, speed: 6000, start: 5000, errors: [0, 700, 0, 0, 0], score: 700 }
 }
 
 test "of the start times that tie, the latest is chosen" {
   var stations = model.felt_at(places[..4], source, 6000).stations
   for i, late in [30, 0, 70, 10] { stations[i].arrival += late }
-  expect at(Survey(stations, 6000), 6000, source)
+  expect at(Survey(stations, model.only(6000)), 6000, source)
     == Fit { point: source, speed: 6000, start: 30, errors: [0, -30, 40, -20], score: 90 }
 }
 
 test "a point scores as the model says" (seed: u64) {
   (tremor, grid) = model.small_world(seed)
   for point in model.points(grid).first_items(20) {
-    expect at(tremor, tremor.speed, point).score == model.score(tremor, point)
+    expect at(tremor, tremor.speeds.first, point).score == model.score(tremor, point)
   }
 }
 
@@ -34,7 +34,7 @@ test "travel times come from the old predictor, and a wrong one is never used" {
 
   OldModule.travel_times.answer_next([times])
   sim.allow_panics(1)
-  expect tasks.isolated(() => at(tremor, tremor.speed, source)) fails tasks.StopReport {
+  expect tasks.isolated(() => at(tremor, tremor.speeds.first, source)) fails tasks.StopReport {
     reason: :panic,
     ..,
   }

@@ -46,6 +46,12 @@ pub fn Axis.has(self, at: Metres) -> Bool {
 
 pub fn Axis.is_end(self, at: Metres) -> Bool { at == @first or at == @last }
 
+// The wave speeds to try. They're a fourth axis of the search, in metres a second.
+pub type Speeds = Axis where 100 <= it.first and it.last <= 20_000
+
+// Whether it has two or more values.
+pub fn Axis.is_range(self) -> Bool { @first < @last }
+
 // A box of evenly spaced points.
 pub data Grid { east: Axis, north: Axis, depth: Axis }
 
@@ -232,7 +238,7 @@ spec fn has_every_point(
   }
 }
 
-fn Axis.coordinates(self) -> List<Metres> {
+pub fn Axis.coordinates(self) -> List<Metres> {
   claim every at: Metres { result.has(at) == @has(at) }
 
   List.filled_by(@count(), i => Metres(@first + i * @step))

@@ -7,7 +7,7 @@ import io
 import system
 import ./area { Span }
 import ./geometry
-import ./ground { Grid }
+import ./ground { Grid, Speeds }
 import ./old_module { OldModule }
 import ./readings { Km, Readings }
 import ./report
@@ -43,6 +43,8 @@ Options is cli.Cli {
   margin as "--margin MS"
 }
 
+fn Options.speeds(self) -> Speeds { ground.Axis.covering(@speed.units, @speed.units, 1) }
+
 table Exit    | code: u8 {
   refused     | 1
   bad_input   | 2
@@ -65,8 +67,8 @@ fn read_input(options: Options) -> Readings {
     any io.reader_or_stdin returned opened { identical(input, opened) }
   }
 
-  claim before readings.parse(text, speed) {
-    speed == options.speed.units and any io.Reader.read_all returned bytes { text == bytes }
+  claim before readings.parse(text, speeds) {
+    speeds == options.speeds() and any io.Reader.read_all returned bytes { text == bytes }
   }
 
   claim if succeeds { readings.parse returned (result) }
@@ -86,11 +88,11 @@ fn read_input(options: Options) -> Readings {
   }
 
   text = bytes.utf8() else fail Failure { exit: :bad_input, message: "the input isn't UTF-8" }
-  readings.parse(text, options.speed.units) catch e {
+  readings.parse(text, options.speeds()) catch e {
     fail match e {
       survey.TooFewStations(few) => Failure {
         exit: :refused,
-        message: "too few stations: {few.places} of the {survey.min_stations} different places needed",
+        message: "too few stations: {few.places} of the {survey.places_needed(options.speeds())} different places needed",
       }
       readings.TooFarApart(apart) => Failure {
         exit: :bad_input,
@@ -124,14 +126,14 @@ fn grid_for(options: Options, tremor: Survey) -> Grid {
 fn check_score(tremor: Survey, grid: Grid, score: Int) {
   claim any OldModule.search(stations, speed, searched) returned old_fit {
     stations == tremor.stations
-      and speed == tremor.speed
+      and speed == tremor.speeds.first
       and searched == grid
       and succeeds == (old_fit.score == score)
   }
 
   claim if fails Failure(failure) { failure.exit is :mismatch }
 
-  old_score = OldModule.search(tremor.stations, tremor.speed, grid).score
+  old_score = OldModule.search(tremor.stations, tremor.speeds.first, grid).score
   if old_score != score {
     fail Failure {
       exit: :mismatch,

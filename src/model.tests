@@ -1,7 +1,7 @@
 // A slow, plain model of the rules, and made-up quakes to try. It shares no arithmetic with the
 // program or with the C module.
 import random
-import ./ground { Axis, Grid, Point, Speed, max_metres }
+import ./ground { Axis, Grid, Point, Speed, Speeds, max_metres }
 import ./survey { Station, Survey }
 
 pub const day_ms = 24 * 60 * 60 * 1000
@@ -24,11 +24,47 @@ pub fn travel_ms(from: Point, to: Point, speed: Speed) -> Int {
 }
 
 // The best start time leaves one station with no error, so this tries each station's.
-pub fn score(tremor: Survey, point: Point) -> Int {
-  starts =
-    tremor.stations.map(station => station.arrival - travel_ms(point, station.place, tremor.speed))
+pub fn score_at(tremor: Survey, speed: Speed, point: Point) -> Int {
+  starts = tremor.stations.map(station => station.arrival - travel_ms(point, station.place, speed))
   starts.map(start => starts.sum(other => (other - start).abs())).min()
     else panic("a survey has stations")
+}
+
+// A point's score is its lowest at any of the speeds.
+pub fn score(tremor: Survey, point: Point) -> Int {
+  each_speed(tremor.speeds).map(speed => score_at(tremor, speed, point)).min()
+    else panic("a survey has speeds")
+}
+
+pub fn only(speed: Speed) -> Speeds { Axis { first: speed, last: speed, step: 100 } }
+
+pub fn each_speed(speeds: Speeds) -> List<Speed> {
+  var all = List<Speed>()
+  for speed in speeds.first..=speeds.last by speeds.step { all.push(speed) }
+  all
+}
+
+pub data Trial { point: Point, speed: Speed, score: Int }
+
+// Every point at every speed.
+pub fn trials(tremor: Survey, grid: Grid) -> List<Trial> {
+  speeds = each_speed(tremor.speeds)
+  points(grid).flat_map(point => speeds.map(speed => Trial {
+    point,
+    speed,
+    score: score_at(tremor, speed, point),
+  }))
+}
+
+pub fn is_on_face(point: Point, grid: Grid) -> Bool {
+  [(point.east, grid.east), (point.north, grid.north), (point.depth, grid.depth)].any(
+    ((at, axis)) => at == axis.first or at == axis.last
+  )
+}
+
+// The best fit has the least of these.
+pub fn Trial.order(self, grid: Grid, speeds: Speeds) -> (Int, Bool, Bool, Int) {
+  (@score, not is_on_face(@point, grid), speeds.first < @speed < speeds.last, @speed)
 }
 
 pub fn points(grid: Grid) -> List<Point> {
@@ -51,7 +87,7 @@ pub fn felt_at(places: [(Int, Int)], source: Point, speed: Speed) -> Survey {
     Station { place, arrival: travel_ms(source, place, speed) }
   })
 
-  Survey(stations, speed) catch _ { panic("a test names enough places") }
+  Survey(stations, only(speed)) catch _ { panic("a test names enough places") }
 }
 
 fn random_axis(edit rng: random.Rng, first: Int, step: Int) -> Axis {
@@ -86,7 +122,7 @@ pub fn small_world(seed: u64) -> (Survey, Grid) {
     depth: random_axis(edit rng, 0, scale),
   }
 
-  (Survey(stations, speed) catch _ { panic("no two places are as far east") }, grid)
+  (Survey(stations, only(speed)) catch _ { panic("no two places are as far east") }, grid)
 }
 
 // Both ends are included.
@@ -163,8 +199,28 @@ pub fn wide_world(seed: u64, max_points: Int) -> (Survey, Grid) {
   grid = wide_grid(edit rng, max_points)
   speed = any_speed(edit rng)
   stations = wide_stations(edit rng, grid, speed)
-  (Survey(stations, speed) catch _ { panic("there are four places") }, grid)
+  (Survey(stations, only(speed)) catch _ { panic("there are four places") }, grid)
 }
 
 // A world of each kind, both small enough for the model to score every point.
 pub fn worlds(seed: u64) -> List<(Survey, Grid)> { [small_world(seed), wide_world(seed, 200)] }
+
+// Two to six speeds, which lie around this one or just miss it. The finest steps give many ties.
+pub fn speeds_near(edit rng: random.Rng, speed: Speed) -> Speeds {
+  step = one_of(edit rng, [1, 1, 30, 100, 100, 1250])
+  steps = between(edit rng, 1, 5)
+  first = (speed - between(edit rng, -1, steps + 1) * step).clamp(100, 20_000 - steps * step)
+  Axis { first, last: first + steps * step, step }
+}
+
+// Those of the worlds that have five places, each with a range of speeds.
+pub fn ranged_worlds(seed: u64) -> List<(Survey, Grid)> {
+  var rng = random.new(~seed), ranged = List<(Survey, Grid)>()
+  for (tremor, grid) in worlds(seed) {
+    if Set.of(tremor.stations.map(station => station.place)).size < 5 { continue }
+    speeds = speeds_near(edit rng, tremor.speeds.first)
+    ranged.push((Survey(tremor.stations, speeds) catch _ { panic("there are five places") }, grid))
+  }
+
+  ranged
+}

@@ -51,7 +51,7 @@ test "the check accepts the predicted time and neither of its neighbours" (ray: 
 
 test "the old search finds a point with the model's least score" (seed: u64) {
   for (tremor, grid) in model.worlds(seed) {
-    found = OldModule.search(tremor.stations, tremor.speed, grid)
+    found = OldModule.search(tremor.stations, tremor.speeds.first, grid)
     expect grid.has(found.point) and found.score == model.score(tremor, found.point)
     expect model.points(grid).all(point => found.score <= model.score(tremor, point))
   }

@@ -1,6 +1,6 @@
 // Reads the file in which the schools pool their arrival times.
 import csv
-import ./ground { Point, Speed }
+import ./ground { Point, Speeds }
 import ./survey { Arrival, Station, Survey }
 
 pub type Km = Decimal(3)
@@ -61,15 +61,15 @@ pub spec fn are_within_a_day(rows: [Row]) -> Bool {
   }
 }
 
-pub fn parse(text: Str, speed: Speed) -> Readings {
+pub fn parse(text: Str, speeds: Speeds) -> Readings {
   claim if succeeds { rows_of(text) returns rows and result.are_from(rows) }
-  claim if succeeds { result.tremor.speed == speed }
+  claim if succeeds { result.tremor.speeds == speeds }
 
   // Rows that can be read are only refused for these two reasons.
   claim if rows_of(text) returns rows {
     if not are_within_a_day(rows) {
       fails TooFarApart
-    } else if place_count(rows) < 4 {
+    } else if place_count(rows) < survey.least_places(speeds) {
       fails survey.TooFewStations
     } else {
       succeeds
@@ -99,6 +99,6 @@ pub fn parse(text: Str, speed: Speed) -> Readings {
   Readings {
     schools: rows.map(row => row.school),
     first_arrival: Moment.from_ms(first_ms),
-    tremor: Survey(stations, speed),
+    tremor: Survey(stations, speeds),
   }
 }

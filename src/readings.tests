@@ -1,4 +1,5 @@
 import time
+import ./model
 
 const three_schools = """
   school,east_km,north_km,arrival
@@ -7,7 +8,7 @@ const three_schools = """
   Cedar,10000,0.001,2027-01-06T01:00:01+01:00
   """
 
-fn with_row(row: Str) -> Readings { parse("{three_schools}\n{row}\n", 6000) }
+fn with_row(row: Str) -> Readings { parse("{three_schools}\n{row}\n", model.only(6000)) }
 
 test "arrivals count from the first, across midnight and time zones" {
   read = with_row("Dale,-10000,3,2027-01-06T00:00:00.000999Z")
@@ -54,8 +55,10 @@ test "a leap second is read as the second after it" {
 }
 
 test "too few schools are refused" {
-  expect parse(three_schools, 6000) fails survey.TooFewStations { places: 3 }
-  expect parse("school,east_km,north_km,arrival\n", 6000) fails survey.TooFewStations { places: 0 }
+  expect parse(three_schools, model.only(6000)) fails survey.TooFewStations { places: 3 }
+  expect parse("school,east_km,north_km,arrival\n", model.only(6000)) fails survey.TooFewStations {
+    places: 0,
+  }
 }
 
 test "a bad cell is refused with its line and column" {

@@ -5,6 +5,14 @@ const place = Point { east: -1500, north: 20_000, depth: 9001 }
 const names: List<Text> = ["Ash", "École Birch", "Cedar", "Dale"]
 const best = Fit { point: place, speed: 6000, start: -1250, errors: [0, 120, -7, 0], score: 127 }
 
+const alone = Location {
+  best,
+  is_doubtful: false,
+  is_speed_doubtful: false,
+  rival: none,
+  farthest: none,
+}
+
 fn report_of(found: Location, schools: [Text] = names) -> Text {
   read = Readings {
     schools,
@@ -17,7 +25,7 @@ fn report_of(found: Location, schools: [Text] = names) -> Text {
 }
 
 test "a report gives the location, the depth and each school's error" {
-  expect report_of(Location { best, is_doubtful: false, rival: none, farthest: none }) == """
+  expect report_of(alone) == """
     Location  east -1.5 km, north 20 km
     Depth     9.001 km
     Began     1970-01-01T23:59:58.750Z
@@ -37,7 +45,7 @@ test "a report gives the location, the depth and each school's error" {
 
 test "a doubt and a rival are both shown" {
   rival = Fit { ..best, point: Point { ..place, north: -20_000 }, score: 130 }
-  expect report_of(Location { best, is_doubtful: true, rival, farthest: none }).contains("""
+  expect report_of(Location { ..alone, is_doubtful: true, rival }).contains("""
 
     DOUBTFUL: the best fit is on the boundary of the grid, so the quake may lie outside it.
 
@@ -51,7 +59,7 @@ test "a doubt and a rival are both shown" {
 test "the farthest goes below the rival, even if it's less than a metre farther" {
   rival = Fit { ..best, point: Point { ..place, north: -20_000 }, score: 130 }
   farthest = Fit { ..best, point: Point { ..rival.point, east: -1250 }, score: 140 }
-  expect report_of(Location { best, is_doubtful: false, rival, farthest }).contains("""
+  expect report_of(Location { ..alone, rival, farthest }).contains("""
     A location 40 km away fits almost as well, with a score of 130 ms:
     east -1.5 km, north -20 km, depth 9.001 km
     The farthest that fits almost as well is 40 km away, with a score of 140 ms:
@@ -70,7 +78,7 @@ test "a length is shown exactly, with no zeros at the end" (metres: i32) {
 // The proof stops where the library lays the rows out.
 test "any name stays on one line with its own error" (schools: List<(Text, i32)>) {
   errors = schools.map(school => Int(school.1))
-  found = Location { best: Fit { ..best, errors }, is_doubtful: false, rival: none, farthest: none }
+  found = Location { ..alone, best: Fit { ..best, errors } }
   lines = report_of(found, schools.map(school => school.0)).lines()
   expect lines[8].starts_with("School") and lines.size == 9 + schools.size
   for i, (name, error) in schools {
@@ -83,11 +91,6 @@ test "any name stays on one line with its own error" (schools: List<(Text, i32)>
 fn is_visible(byte: u8) -> Bool { byte is '!'..='~' }
 
 test "a school's name can't add lines or move the cursor" {
-  shown = report_of(Location { best, is_doubtful: false, rival: none, farthest: none }, [
-    "Ash",
-    "École Birch",
-    "Cedar",
-    "a\nb\u{1b}[2J",
-  ])
+  shown = report_of(alone, ["Ash", "École Birch", "Cedar", "a\nb\u{1b}[2J"])
   expect shown.lines().size == 13 and not shown.has(0x1b)
 }

@@ -3,7 +3,7 @@
 import random
 import time
 import ./ground { Axis, Grid, Point, Speed }
-import ./model { between, one_of }
+import ./model { between, is_on_face, one_of }
 import ./survey { Station, Survey }
 
 // `arguments` and `csv` are what the command is given, and the rest is what they mean.
@@ -131,12 +131,6 @@ fn best_lines(point: Point) -> Text {
 
 fn place_line(point: Point) -> Text { "{on_map(point)}, depth {km(point.depth)} km" }
 
-fn is_on_face(point: Point, grid: Grid) -> Bool {
-  [(point.east, grid.east), (point.north, grid.north), (point.depth, grid.depth)].any(
-    ((at, axis)) => at == axis.first or at == axis.last
-  )
-}
-
 // Of the points with the least score, the one that's shown, or any if none of them is.
 fn winner(scored: [(Point, Int)], is_shown: fn(Point) -> Bool) -> (Point, Int)? {
   least = try scored.min_by(((_, score)) => score)
@@ -146,7 +140,7 @@ fn winner(scored: [(Point, Int)], is_shown: fn(Point) -> Bool) -> (Point, Int)? 
 // The whole report, from the score of every point. Where points tie, the command may choose any, so
 // its own report, `shown`, is used to break ties and for nothing else.
 pub fn Request.expected_report(self, shown: Str) -> Text {
-  tremor = Survey(@stations, @speed) catch _ { panic("a refusal has no report") }
+  tremor = Survey(@stations, model.only(@speed)) catch _ { panic("a refusal has no report") }
   scored = model.points(@grid).map(point => (point, model.score(tremor, point)))
   (best, score) =
     winner(scored, point => shown.starts_with(best_lines(point))) else panic("a grid has points")

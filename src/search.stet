@@ -1,8 +1,9 @@
 // Finds the best fit and its rivals by halving blocks of ground, and discarding any that can't win.
+// Each block keeps just the speeds at which it still could.
 import ./bound
 import ./fit { Fit, total_error }
 import ./geometry { is_in_grid, square_metres }
-import ./ground { Grid, Point, Radius, square_distance }
+import ./ground { Grid, Point, Radius, Speed, Speeds, square_distance }
 import ./survey { Survey }
 
 // How much worse a fit may be for each station, in milliseconds, and still be almost as good.
@@ -11,54 +12,100 @@ pub type Margin = Int where 0 <= it <= survey.max_arrival_ms
 pub data Location {
   best: Fit,
   is_doubtful: Bool,  // The best fit is on the boundary, so there may be a better one outside.
-  rival: Fit?,        // The best of the distant points, if it fits almost as well.
-  farthest: Fit?,     // The farthest point that fits almost as well, if it's beyond the rival.
+  is_speed_doubtful: Bool,  // The same goes for the first or last speed of a range.
+  rival: Fit?,  // The best of the distant points, if it fits almost as well.
+  farthest: Fit?,  // The farthest point that fits almost as well, if it's beyond the rival.
+}
+
+spec fn is_searched(tremor: Survey, grid: Grid, speed: Speed, point: Point) -> Bool {
+  is_in_grid(point, grid) and geometry.is_on_axis(speed, tremor.speeds)
+}
+
+spec fn ends_range(speed: Speed, speeds: Speeds) -> Bool {
+  speeds.first != speeds.last and (speed == speeds.first or speed == speeds.last)
+}
+
+// No speed gives the fit's point a lower score, and no slower one ties.
+spec fn has_best_speed(found: Fit, tremor: Survey) -> Bool {
+  every speed: Speed, start: Int {
+    if geometry.is_on_axis(speed, tremor.speeds) {
+      found.score + Int(speed < found.speed) <= total_error(tremor, speed, found.point, start)
+    }
+  }
 }
 
 // A point is distant if it's at least `distant` metres from the best fit.
 pub fn locate(tremor: Survey, grid: Grid, distant: Radius, margin: Margin) -> Location {
-  // The best fit is a point of the grid, and no point does better, whenever the quake began.
-  claim is_in_grid(result.best.point, grid) and result.best.is_true(tremor)
-  claim every point: Point, start: Int {
-    if is_in_grid(point, grid) {
-      result.best.score <= total_error(tremor, tremor.speed, point, start)
+  // The best fit is a point of the grid at one of the speeds. No point does better at any of them,
+  // whenever the quake began.
+  claim is_searched(tremor, grid, result.best.speed, result.best.point)
+  claim result.best.is_true(tremor)
+  claim every speed: Speed, point: Point, start: Int {
+    if is_searched(tremor, grid, speed, point) {
+      result.best.score <= total_error(tremor, speed, point, start)
     }
   }
 
   // A fit is doubtful if it's on the boundary, and one that isn't beats the whole boundary
-  // outright.
+  // outright, at every speed.
   claim result.is_doubtful == grid.can_be_left_from(result.best.point)
-  claim every point: Point, start: Int {
-    if not result.is_doubtful and is_in_grid(point, grid) and grid.can_be_left_from(point) {
-      result.best.score < total_error(tremor, tremor.speed, point, start)
+  claim every speed: Speed, point: Point, start: Int {
+    if not result.is_doubtful
+        and is_searched(tremor, grid, speed, point)
+        and grid.can_be_left_from(point) {
+      result.best.score < total_error(tremor, speed, point, start)
+    }
+  }
+
+  // Its speed is doubtful if that ends a range. Otherwise it beats every point at both ends
+  // outright, except that a fit on the boundary may tie with one inside.
+  claim result.is_speed_doubtful == ends_range(result.best.speed, tremor.speeds)
+  claim every speed: Speed, point: Point, start: Int {
+    if not result.is_speed_doubtful
+        and is_searched(tremor, grid, speed, point)
+        and ends_range(speed, tremor.speeds)
+        and (not result.is_doubtful or grid.can_be_left_from(point)) {
+      result.best.score < total_error(tremor, speed, point, start)
+    }
+  }
+
+  // Nothing slower ties with it, unless that's less doubtful.
+  claim every speed: Speed, point: Point, start: Int {
+    if is_searched(tremor, grid, speed, point)
+        and speed < result.best.speed
+        and grid.can_be_left_from(point) == result.is_doubtful
+        and ends_range(speed, tremor.speeds) == result.is_speed_doubtful {
+      result.best.score < total_error(tremor, speed, point, start)
     }
   }
 
   // A rival is distant and almost as good.
   claim if result.rival is some(rival) {
-    is_in_grid(rival.point, grid)
+    is_searched(tremor, grid, rival.speed, rival.point)
       and rival.is_true(tremor)
       and rival.has_best_start(tremor)
+      and has_best_speed(rival, tremor)
       and square_metres(rival.point, result.best.point) >= distant * distant
       and rival.score <= result.best.score + margin * tremor.stations.size
   }
 
   // No distant point that's almost as good goes unreported, unless one at least as good is
   // reported.
-  claim every point: Point, start: Int {
-    if is_in_grid(point, grid)
+  claim every speed: Speed, point: Point, start: Int {
+    if is_searched(tremor, grid, speed, point)
         and square_metres(point, result.best.point) >= distant * distant
-        and total_error(tremor, tremor.speed, point, start)
+        and total_error(tremor, speed, point, start)
           <= result.best.score + margin * tremor.stations.size {
-      result.rival is some(rival) and rival.score <= total_error(tremor, tremor.speed, point, start)
+      result.rival is some(rival) and rival.score <= total_error(tremor, speed, point, start)
     }
   }
 
   // The farthest is almost as good too, has its point's own score, and lies beyond a rival.
   claim if result.farthest is some(far) {
-    is_in_grid(far.point, grid)
+    is_searched(tremor, grid, far.speed, far.point)
       and far.is_true(tremor)
       and far.has_best_start(tremor)
+      and has_best_speed(far, tremor)
       and far.score <= result.best.score + margin * tremor.stations.size
       and result.rival is some(rival)
       and square_metres(far.point, result.best.point)
@@ -66,31 +113,33 @@ pub fn locate(tremor: Survey, grid: Grid, distant: Radius, margin: Margin) -> Lo
   }
 
   // No point that's as far away has a lower score.
-  claim every point: Point, start: Int {
+  claim every speed: Speed, point: Point, start: Int {
     if result.farthest is some(far)
-        and is_in_grid(point, grid)
+        and is_searched(tremor, grid, speed, point)
         and square_metres(point, result.best.point) >= square_metres(far.point, result.best.point) {
-      far.score <= total_error(tremor, tremor.speed, point, start)
+      far.score <= total_error(tremor, speed, point, start)
     }
   }
 
   // If a distant location is named, nothing that's almost as good lies beyond the last one named.
-  claim every point: Point, start: Int {
+  claim every speed: Speed, point: Point, start: Int {
     if (result.farthest else result.rival) is some(last)
-        and is_in_grid(point, grid)
-        and total_error(tremor, tremor.speed, point, start)
+        and is_searched(tremor, grid, speed, point)
+        and total_error(tremor, speed, point, start)
           <= result.best.score + margin * tremor.stations.size {
       square_metres(point, result.best.point) <= square_metres(last.point, result.best.point)
     }
   }
 
-  corner = fit.at(tremor, tremor.speed, grid.first())
+  speeds = tremor.speeds
+  corner = fit.at(tremor, speeds.first, grid.first())
   everywhere = Region { grid, hole: corner.point, radius: 0 }
-  best = find(tremor, Goal { region: everywhere, max_score: corner.score })
+  best = find(tremor, Goal { region: everywhere, speeds, max_score: corner.score, prefers: :best })
     else panic("the corner itself would do")
 
   far_away = Region { grid, hole: best.point, radius: distant }
-  almost_as_good = Goal { region: far_away, max_score: best.score + margin * tremor.stations.size }
+  max_score = best.score + margin * tremor.stations.size
+  almost_as_good = Goal { region: far_away, speeds, max_score, prefers: :rival }
   rival = find(tremor, almost_as_good)
 
   var farthest: Fit? = none
@@ -102,7 +151,13 @@ pub fn locate(tremor: Survey, grid: Grid, distant: Radius, margin: Margin) -> Lo
     }
   }
 
-  Location { best, is_doubtful: grid.is_on_boundary(best.point), rival, farthest }
+  Location {
+    best,
+    is_doubtful: grid.is_on_boundary(best.point),
+    is_speed_doubtful: speeds.is_range() and speeds.is_end(best.speed),
+    rival,
+    farthest,
+  }
 }
 
 // The points of a grid, apart from those that are less than `radius` from `hole`.
@@ -121,136 +176,174 @@ fn Region.may_overlap(self, block: Grid) -> Bool { @is_outside_hole(block.farthe
 // The square of the distance from the hole to the block's farthest point.
 fn Region.square_reach(self, block: Grid) -> Int { square_distance(block.farthest(@hole), @hole) }
 
-// What a search looks for, among the region's points that score at most `max_score`.
-data Goal { region: Region, max_score: Int, prefers: Preference = :best }
+// What a search looks for, among the region's points and the speeds at which they score at most
+// `max_score`.
+data Goal { region: Region, speeds: Speeds, max_score: Int, prefers: Preference }
 
+// Any tie that's left goes to the slower speed.
 type Preference =
-  | best      // The lowest score, and then the boundary, so that a tie can't hide a doubt.
+  | best      // The lowest score, the boundary, and then an end speed, so a tie can't hide a doubt.
+  | rival     // The lowest score, and then the boundary.
   | farthest  // The farthest from the hole, and then the lowest score.
 
-spec fn Goal.allows(self, point: Point, score: Int) -> Bool {
-  @region.has(point) and score <= @max_score
+spec fn Goal.allows(self, speed: Speed, point: Point, score: Int) -> Bool {
+  @region.has(point) and @speeds.has(speed) and score <= @max_score
 }
 
-// This is more than any score, so a score only decides between points that are equally far.
-const rank_per_square_metre: i128 = 1 << 63
+// Lower is better, and each part only decides a tie in those before it.
+type Rank = (Int, Int, Int)
 
-// Lower is better.
-fn Goal.rank(self, score: i128, square_from_hole: Int, is_on_boundary: Bool) -> i128 {
+fn Goal.rank(self, speed: Speed, score: Int, square_from_hole: Int, is_on_boundary: Bool) -> Rank {
   match @prefers {
-    :best => 2 * score + if is_on_boundary { 0 } else { 1 }
-    :farthest => score - rank_per_square_metre * square_from_hole
+    :best => (score, 2 * Int(not is_on_boundary) + Int(not @speeds.is_end(speed)), speed)
+    :rival => (score, Int(not is_on_boundary), speed)
+    :farthest => (-square_from_hole, score, speed)
   }
 }
 
-spec fn Goal.rank_of(self, point: Point, score: Int) -> Int {
+spec fn Goal.rank_of(self, speed: Speed, point: Point, score: Int) -> (Int, Int, Int) {
+  inside = Int(not @region.grid.is_on_boundary(point))
   match @prefers {
-    :best => 2 * score + if @region.grid.is_on_boundary(point) { 0 } else { 1 }
-    :farthest => score - rank_per_square_metre * square_metres(point, @region.hole)
+    :best => (score, 2 * inside + Int(not @speeds.is_end(speed)), speed)
+    :rival => (score, inside, speed)
+    :farthest => (-square_metres(point, @region.hole), score, speed)
   }
 }
 
 // The preferred fit so far, and the rank that a point has to beat.
-data Leader { fit: Fit?, rank: i128 }
+data Leader { fit: Fit?, rank: Rank }
 
 // Any fit beats this.
-const unranked: i128 = 1 << 65
+const unranked: Rank = (Int.max_value(), Int.max_value(), Int.max_value())
 
 // Any fit that the leader has is a true one that the goal allows, and has the leader's rank.
 spec fn Leader.is_sound(self, tremor: Survey, goal: Goal) -> Bool {
   if @fit is some(found) {
-    goal.allows(found.point, found.score)
+    goal.allows(found.speed, found.point, found.score)
       and found.is_true(tremor)
       and found.has_best_start(tremor)
-      and @rank == goal.rank_of(found.point, found.score)
+      and @rank == goal.rank_of(found.speed, found.point, found.score)
   } else {
     @rank == unranked
   }
 }
 
+// The goal allows this speed, point and score, and prefers them to the leader.
+spec fn Leader.loses_to(self, goal: Goal, speed: Speed, point: Point, score: Int) -> Bool {
+  goal.allows(speed, point, score) and goal.rank_of(speed, point, score) < @rank
+}
+
 // Returns none if the goal allows no point.
 fn find(tremor: Survey, goal: Goal) -> Fit? {
   claim if result is some(found) {
-    goal.allows(found.point, found.score) and found.is_true(tremor) and found.has_best_start(tremor)
+    goal.allows(found.speed, found.point, found.score)
+      and found.is_true(tremor)
+      and found.has_best_start(tremor)
   }
 
-  claim every point: Point, start: Int {
-    if goal.allows(point, total_error(tremor, tremor.speed, point, start)) {
+  claim every speed: Speed, point: Point, start: Int {
+    if goal.allows(speed, point, total_error(tremor, speed, point, start)) {
       result is some(found)
-        and goal.rank_of(found.point, found.score)
-          <= goal.rank_of(point, total_error(tremor, tremor.speed, point, start))
+        and goal.rank_of(found.speed, found.point, found.score)
+          <= goal.rank_of(speed, point, total_error(tremor, speed, point, start))
     }
   }
 
   var leader = Leader { fit: none, rank: unranked }
-  explore(tremor, goal, goal.region.grid, edit leader)
+  speeds = goal.speeds.coordinates().map(speed => Speed(speed))
+  explore(tremor, goal, goal.region.grid, speeds, edit leader)
   leader.fit
 }
 
 // A call of C costs far more than a travel time does. So a block that needs no more than this many
-// isn't halved again, and gets them all in one call.
+// for each speed isn't halved again, and gets them in one call.
 const times_per_call = 256
 
 // This goes depth first, so it needs next to no memory, however large the grid is.
-fn explore(tremor: Survey, goal: Goal, block: Grid, edit leader: Leader) {
+fn explore(tremor: Survey, goal: Goal, block: Grid, speeds: [Speed], edit leader: Leader) {
   proved require goal.region.grid.holds(block), leader.is_sound(tremor, goal)
+  proved require every speed in speeds { goal.speeds.has(speed) }
   claim leader.is_sound(tremor, goal) and leader.rank <= old leader.rank
-  claim every point: Point, start: Int {
-    if block.has(point) and goal.allows(point, total_error(tremor, tremor.speed, point, start)) {
-      leader.rank <= goal.rank_of(point, total_error(tremor, tremor.speed, point, start))
+  claim every speed: Speed, point: Point, start: Int {
+    if speeds.has(speed) and block.has(point) {
+      not leader.loses_to(goal, speed, point, total_error(tremor, speed, point, start))
     }
   }
 
   decreases block.extent()
 
   region = goal.region
-  if not region.may_overlap(block) { return }
+  if speeds.is_empty() or not region.may_overlap(block) { return }
 
   is_small = block.count() * tremor.stations.size <= times_per_call
   halves = if is_small { none } else { block.halves() }
-  some((low, high)) = halves else return try_every_point(tremor, goal, block, edit leader)
+  some((low, high)) = halves else {
+    for speed in speeds { try_every_point(tremor, goal, block, speed, edit leader) }
+    return
+  }
 
   // The more promising half goes first, since what's found there may rule out the other.
-  var first = (low, bound.least_score(tremor, tremor.speed, low))
-  var second = (high, bound.least_score(tremor, tremor.speed, high))
+  var first = Prospect(tremor, low, speeds), second = Prospect(tremor, high, speeds)
   is_high_first = match goal.prefers {
-    :best => second.1 < first.1
+    :best | :rival => second.least_score() < first.least_score()
     :farthest => region.square_reach(high) > region.square_reach(low)
   }
 
   if is_high_first { swap(edit first, edit second) }
 
-  for (half, least_score) in [first, second] {
-    least_rank =
-      goal.rank(max(least_score, 0), region.square_reach(half), region.grid.has_boundary_in(half))
-    if least_score <= goal.max_score and least_rank < leader.rank {
-      explore(tremor, goal, half, edit leader)
-    }
-  }
+  explore(tremor, goal, first.block, first.hopeful_speeds(goal, leader), edit leader)
+  explore(tremor, goal, second.block, second.hopeful_speeds(goal, leader), edit leader)
 }
 
-fn try_every_point(tremor: Survey, goal: Goal, block: Grid, edit leader: Leader) {
-  proved require goal.region.grid.holds(block), leader.is_sound(tremor, goal)
+// A block, and the least that it could score at each speed that's still in the running.
+data Prospect { block: Grid, bounds: List<Bound> }
+
+data Bound { speed: Speed, least_score: i128 }
+
+fn Prospect.new(tremor: Survey, block: Grid, speeds: [Speed]) -> Prospect {
+  bounds =
+    speeds.map(speed => Bound { speed, least_score: bound.least_score(tremor, speed, block) })
+  Prospect { block, bounds }
+}
+
+fn Prospect.least_score(self) -> i128 {
+  @bounds.min_by(each => each.least_score)?.least_score else panic("a prospect has speeds")
+}
+
+// The speeds at which a point of the block might beat the leader.
+fn Prospect.hopeful_speeds(self, goal: Goal, leader: Leader) -> List<Speed> {
+  square_reach = goal.region.square_reach(@block)
+  has_boundary = goal.region.grid.has_boundary_in(@block)
+  @bounds
+    .filter(
+      each => each.least_score <= goal.max_score
+        and goal.rank(each.speed, Int(max(each.least_score, 0)), square_reach, has_boundary)
+          < leader.rank
+    )
+    .map(each => each.speed)
+}
+
+fn try_every_point(tremor: Survey, goal: Goal, block: Grid, speed: Speed, edit leader: Leader) {
+  proved require goal.region.grid.holds(block), goal.speeds.has(speed)
+  proved require leader.is_sound(tremor, goal)
   claim leader.is_sound(tremor, goal) and leader.rank <= old leader.rank
   claim every point: Point, start: Int {
-    if block.has(point) and goal.allows(point, total_error(tremor, tremor.speed, point, start)) {
-      leader.rank <= goal.rank_of(point, total_error(tremor, tremor.speed, point, start))
+    if block.has(point) {
+      not leader.loses_to(goal, speed, point, total_error(tremor, speed, point, start))
     }
   }
 
   region = goal.region
-  fits = fit.at_each(tremor, tremor.speed, block.points())
+  fits = fit.at_each(tremor, speed, block.points())
   for done, found in fits {
     invariant every i in 0..done {
-      if goal.allows(fits[i].point, fits[i].score) {
-        leader.rank <= goal.rank_of(fits[i].point, fits[i].score)
-      }
+      not leader.loses_to(goal, speed, fits[i].point, fits[i].score)
     }
 
     if found.score > goal.max_score or not region.is_outside_hole(found.point) { continue }
 
     square_from_hole = square_distance(found.point, region.hole)
-    rank = goal.rank(found.score, square_from_hole, region.grid.is_on_boundary(found.point))
+    rank = goal.rank(speed, found.score, square_from_hole, region.grid.is_on_boundary(found.point))
     if rank < leader.rank { leader = Leader { fit: found, rank } }
   }
 }

@@ -23,7 +23,7 @@ test "the best score is the old search's" (seeds: [u64; 8]) {
   for seed in seeds {
     (tremor, grid) = model.small_world(seed)
     best = locate(tremor, grid, 1, 0).best
-    expect best.score == OldModule.search(tremor.stations, tremor.speed, grid).score
+    expect best.score == OldModule.search(tremor.stations, tremor.speeds.first, grid).score
     expect grid.has(best.point) and best.score == model.score(tremor, best.point)
   }
 }
@@ -32,7 +32,7 @@ test "the best score is the old search's" (seeds: [u64; 8]) {
 test "the best score is the old search's anywhere on the map" (seed: u64) {
   (tremor, grid) = model.wide_world(seed, 4000)
   best = locate(tremor, grid, 1, 0).best
-  expect best.score == OldModule.search(tremor.stations, tremor.speed, grid).score
+  expect best.score == OldModule.search(tremor.stations, tremor.speeds.first, grid).score
   expect grid.has(best.point) and best.score == model.score(tremor, best.point)
 }
 
@@ -121,7 +121,7 @@ test "classrooms in one building don't cost a call of C for each point" {
   )
 
   // Nearly all of these 10,816 points tie.
-  best = locate(Survey(rooms, 6000), region(4000), 10_000, 50).best
+  best = locate(Survey(rooms, model.only(6000)), region(4000), 10_000, 50).best
   expect best.score == OldModule.search(rooms, 6000, region(4000)).score
   expect OldModule.travel_times.calls.size < 1000
 }
@@ -165,4 +165,56 @@ test "a tie on a far boundary is found, though a point inside fits as well" {
   north = each(Axis.covering(-20_000, 50_000, 1000), Axis.covering(-50_000, 20_000, 1000))
   found = locate(tremor, Grid { ..region(1000), north }, 10_000, 0)
   expect found.best.score == 0 and found.is_doubtful
+}
+
+const five_to_seven = Axis { first: 5000, last: 7000, step: 100 }
+
+fn trial_of(found: Fit) -> model.Trial {
+  model.Trial { point: found.point, speed: found.speed, score: found.score }
+}
+
+test "a quake and its speed are found among 300 million points by scoring only a few" {
+  tremor = Survey(model.felt_at(county + [(9000, -2000)], source, 5300).stations, five_to_seven)
+  found = locate(tremor, region(100), 10_000, 5)
+  expect trial_of(found.best) == model.Trial { point: source, speed: 5300, score: 0 }
+  expect not found.is_doubtful and not found.is_speed_doubtful
+  expect OldModule.travel_times.calls.sum(call => call.args.sources.size) < 20_000
+}
+
+test "ties go to the boundary, then to an end speed, and then to the slower" (seeds: [u64; 4]) {
+  for (tremor, grid) in seeds.flat_map(seed => model.ranged_worlds(seed)) {
+    found = locate(tremor, grid, 1, 0)
+    best = trial_of(found.best)
+    trials = model.trials(tremor, grid)
+    expect trials.has(best)
+    expect trials.map(trial => trial.order(grid, tremor.speeds)).min()
+      == best.order(grid, tremor.speeds)
+    expect found.is_doubtful == model.is_on_face(best.point, grid)
+    expect found.is_speed_doubtful == [tremor.speeds.first, tremor.speeds.last].has(best.speed)
+  }
+}
+
+test "other locations may fit at any speed, and have the slowest that gives their score" (
+  seed: u64,
+  steps: Steps,
+) {
+  margin = each(0, 3, 2000)
+  for (tremor, grid) in model.ranged_worlds(seed) {
+    distant = steps * grid.east.step
+    found = locate(tremor, grid, distant, margin)
+    from = found.best.point
+    rivals = model.trials(tremor, grid).filter(
+      trial => model.square_metres(trial.point, from) >= distant * distant
+        and trial.score <= found.best.score + margin * tremor.stations.size
+    )
+    expect found.rival?.score == rivals.map(trial => trial.score).min()
+    expect (found.farthest else found.rival).map(
+      far => (-model.square_metres(far.point, from), far.score)
+    ) == rivals.map(trial => (-model.square_metres(trial.point, from), trial.score)).min()
+    for named in [found.rival, found.farthest] {
+      other = named else continue
+      there = rivals.filter(trial => trial.point == other.point)
+      expect there.min_by(trial => (trial.score, trial.speed)) == trial_of(other)
+    }
+  }
 }

@@ -1,8 +1,11 @@
 // What the schools saw of one tremor.
-import ./ground { Point, Speed }
+import ./ground { Point, Speeds }
 
-// There are four unknowns: east, north, depth and the time when the quake began.
-pub const min_stations = 4
+// There are four unknowns: east, north, depth and the time when the quake began. A range of speeds
+// adds a fifth.
+pub fn places_needed(speeds: Speeds) -> Int {
+  if speeds.is_range() { 5 } else { 4 }
+}
 
 // Milliseconds after the first arrival. No tremor takes a day to get from one school to another.
 pub const max_arrival_ms = 86_400_000
@@ -12,8 +15,12 @@ pub type Arrival = Int where 0 <= it <= max_arrival_ms
 pub data Station { place: Point, arrival: Arrival }
 
 // Only a Survey can be searched, so nothing is located from too few stations.
-pub type Survey { pub readonly stations: List<Station>, pub readonly speed: Speed }
-  claim @stations.size >= 4 and place_count(@stations) >= 4
+pub type Survey { pub readonly stations: List<Station>, pub readonly speeds: Speeds }
+  claim @stations.size >= 4 and place_count(@stations) >= least_places(@speeds)
+
+pub spec fn least_places(speeds: Speeds) -> Int {
+  if speeds.first == speeds.last { 4 } else { 5 }
+}
 
 spec fn place_count(stations: [Station]) -> Int {
   SpecSet.of(stations.map(station => station.place)).size()
@@ -22,11 +29,11 @@ spec fn place_count(stations: [Station]) -> Int {
 pub data TooFewStations { places: Int }
 
 // Stations in the same place count once, since they can't tell two locations apart.
-pub fn Survey.new(take stations: List<Station>, speed: Speed) -> Survey {
-  claim fails == (place_count(old stations) < 4)
-  claim if succeeds { result.stations == old stations and result.speed == speed }
+pub fn Survey.new(take stations: List<Station>, speeds: Speeds) -> Survey {
+  claim fails == (place_count(old stations) < least_places(speeds))
+  claim if succeeds { result.stations == old stations and result.speeds == speeds }
 
   places = Set.of(stations.map(station => station.place)).size
-  if places < min_stations { fail TooFewStations { places } }
-  Survey { stations, speed }
+  if places < places_needed(speeds) { fail TooFewStations { places } }
+  Survey { stations, speeds }
 }
