@@ -11,6 +11,8 @@ const alone = Location {
   is_speed_doubtful: false,
   rival: none,
   farthest: none,
+  slowest: 6000,
+  fastest: 6000,
 }
 
 fn report_of(found: Location, schools: [Text] = names) -> Text {

@@ -15,6 +15,8 @@ pub data Location {
   is_speed_doubtful: Bool,  // The same goes for the first or last speed of a range.
   rival: Fit?,  // The best of the distant points, if it fits almost as well.
   farthest: Fit?,  // The farthest point that fits almost as well, if it's beyond the rival.
+  slowest: Speed,  // The slowest speed at which any point fits almost as well.
+  fastest: Speed,
 }
 
 spec fn is_searched(tremor: Survey, grid: Grid, speed: Speed, point: Point) -> Bool {
@@ -31,6 +33,14 @@ spec fn has_best_speed(found: Fit, tremor: Survey) -> Bool {
     if geometry.is_on_axis(speed, tremor.speeds) {
       found.score + Int(speed < found.speed) <= total_error(tremor, speed, found.point, start)
     }
+  }
+}
+
+// At this speed, some point of the grid scores at most `max_score`.
+spec fn fits_at(tremor: Survey, grid: Grid, speed: Speed, max_score: Int) -> Bool {
+  any point: Point, start: Int {
+    is_searched(tremor, grid, speed, point)
+      and total_error(tremor, speed, point, start) <= max_score
   }
 }
 
@@ -131,6 +141,15 @@ pub fn locate(tremor: Survey, grid: Grid, distant: Radius, margin: Margin) -> Lo
     }
   }
 
+  // The slowest and fastest speeds fit almost as well, and none that does lies outside them.
+  claim fits_at(tremor, grid, result.slowest, result.best.score + margin * tremor.stations.size)
+  claim fits_at(tremor, grid, result.fastest, result.best.score + margin * tremor.stations.size)
+  claim every speed: Speed {
+    if fits_at(tremor, grid, speed, result.best.score + margin * tremor.stations.size) {
+      result.slowest <= speed <= result.fastest
+    }
+  }
+
   speeds = tremor.speeds
   corner = fit.at(tremor, speeds.first, grid.first())
   everywhere = Region { grid, hole: corner.point, radius: 0 }
@@ -151,12 +170,23 @@ pub fn locate(tremor: Survey, grid: Grid, distant: Radius, margin: Margin) -> Lo
     }
   }
 
+  var slowest = best.speed, fastest = best.speed
+  if speeds.is_range() {
+    anywhere = Goal { ..almost_as_good, region: everywhere }
+    slowest = find(tremor, Goal { ..anywhere, prefers: :slowest })?.speed
+      else panic("the best fit itself would do")
+    fastest = find(tremor, Goal { ..anywhere, prefers: :fastest })?.speed
+      else panic("the best fit itself would do")
+  }
+
   Location {
     best,
     is_doubtful: grid.is_on_boundary(best.point),
     is_speed_doubtful: speeds.is_range() and speeds.is_end(best.speed),
     rival,
     farthest,
+    slowest,
+    fastest,
   }
 }
 
@@ -185,6 +215,8 @@ type Preference =
   | best      // The lowest score, the boundary, and then an end speed, so a tie can't hide a doubt.
   | rival     // The lowest score, and then the boundary.
   | farthest  // The farthest from the hole, and then the lowest score.
+  | slowest   // The slowest speed, whatever the point and its score.
+  | fastest
 
 spec fn Goal.allows(self, speed: Speed, point: Point, score: Int) -> Bool {
   @region.has(point) and @speeds.has(speed) and score <= @max_score
@@ -198,6 +230,8 @@ fn Goal.rank(self, speed: Speed, score: Int, square_from_hole: Int, is_on_bounda
     :best => (score, 2 * Int(not is_on_boundary) + Int(not @speeds.is_end(speed)), speed)
     :rival => (score, Int(not is_on_boundary), speed)
     :farthest => (-square_from_hole, score, speed)
+    :slowest => (speed, 0, 0)
+    :fastest => (-speed, 0, 0)
   }
 }
 
@@ -207,6 +241,8 @@ spec fn Goal.rank_of(self, speed: Speed, point: Point, score: Int) -> (Int, Int,
     :best => (score, 2 * inside + Int(not @speeds.is_end(speed)), speed)
     :rival => (score, inside, speed)
     :farthest => (-square_metres(point, @region.hole), score, speed)
+    :slowest => (speed, 0, 0)
+    :fastest => (-speed, 0, 0)
   }
 }
 
@@ -284,9 +320,12 @@ fn explore(tremor: Survey, goal: Goal, block: Grid, speeds: [Speed], edit leader
 
   // The more promising half goes first, since what's found there may rule out the other.
   var first = Prospect(tremor, low, speeds), second = Prospect(tremor, high, speeds)
+  last = speeds.size - 1
   is_high_first = match goal.prefers {
     :best | :rival => second.least_score() < first.least_score()
     :farthest => region.square_reach(high) > region.square_reach(low)
+    :slowest => second.bounds[0].least_score < first.bounds[0].least_score
+    :fastest => second.bounds[last].least_score < first.bounds[last].least_score
   }
 
   if is_high_first { swap(edit first, edit second) }

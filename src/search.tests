@@ -218,3 +218,17 @@ test "other locations may fit at any speed, and have the slowest that gives thei
     }
   }
 }
+
+test "the slowest and fastest speeds are those at which any point is within the margin" (
+  seed: u64,
+) {
+  for (tremor, grid) in model.ranged_worlds(seed) {
+    trials = model.trials(tremor, grid)
+    for margin in [0, 3, 50, 2000] {
+      found = locate(tremor, grid, 3 * grid.east.step, margin)
+      max_score = found.best.score + margin * tremor.stations.size
+      speeds = trials.filter(trial => trial.score <= max_score).map(trial => trial.speed)
+      expect speeds.min() == found.slowest and speeds.max() == found.fastest
+    }
+  }
+}
