@@ -2,7 +2,7 @@
 import time
 import unicode
 import ./fit { Fit }
-import ./ground { Axis, Grid, Point, square_distance }
+import ./ground { Axis, Grid, Point, Speeds, square_distance }
 import ./readings { Readings }
 import ./search { Location }
 import ./wording
@@ -11,21 +11,30 @@ const doubt = """
   DOUBTFUL: the best fit is on the boundary of the grid, so the quake may lie outside it.
   """
 
+const speed_doubt = """
+  DOUBTFUL: the best speed is at an end of the range, so the true one may lie outside it.
+  """
+
 pub fn text(read: Readings, grid: Grid, found: Location) -> Text {
   require found.best.errors.size == read.schools.size
   proved require wording.can_show_start(read.first_arrival, found.best)
   claim if found.is_doubtful { result.contains(doubt) }
+  claim if found.is_speed_doubtful { result.contains(speed_doubt) }
 
   // The library lines up the table's columns, and the proof takes that on trust.
   claim any unicode.format_table(rows, _) returned lines {
     wording.are_error_rows(rows, read.schools, found.best.errors)
-      and result == wording.findings(read.first_arrival, grid, found) + lines
+      and result == wording.findings(read.first_arrival, grid, read.tremor.speeds, found) + lines
   }
 
+  speeds = read.tremor.speeds
   var out = summary(read, grid, found.best)
-  if found.is_doubtful { out.add("\n{doubt}\n") }
-  out.add("\n{rival_lines(found)}\n\n")
-  prove out == wording.findings(read.first_arrival, grid, found)
+  if speeds.is_range() { out.add(speed_line(speeds, found.best)) }
+  out.add(doubt_lines(found))
+  out.add("\n{rival_lines(speeds, found)}\n")
+  if speeds.is_range() { out.add(other_speeds_line(found)) }
+  out.add("\n")
+  prove out == wording.findings(read.first_arrival, grid, read.tremor.speeds, found)
   rows = error_rows(read.schools, found.best.errors)
   out.add(unicode.format_table(rows, [:left, :right]))
   out
@@ -44,24 +53,49 @@ fn summary(read: Readings, grid: Grid, best: Fit) -> Text {
     """
 }
 
-fn rival_lines(found: Location) -> Text {
-  claim result == wording.rival(found)
+fn speed_line(speeds: Speeds, best: Fit) -> Text {
+  claim result == wording.speed(speeds, best)
+
+  tried = "{km(speeds.first)} to {km(speeds.last)} km/s, every {km(speeds.step)} km/s"
+  "Speed     {km(best.speed)} km/s, the best of {tried}\n"
+}
+
+fn doubt_lines(found: Location) -> Text {
+  claim result == wording.doubts(found)
+
+  var lines = ""
+  if found.is_doubtful { lines.add("{doubt}\n") }
+  if found.is_speed_doubtful { lines.add("{speed_doubt}\n") }
+  if lines.is_empty() { "" } else { "\n{lines}" }
+}
+
+fn rival_lines(speeds: Speeds, found: Location) -> Text {
+  claim result == wording.rival(speeds, found)
 
   rival = found.rival else return "No distant point of the grid fits almost as well."
   """
     A location {away(rival, found.best)} km away fits almost as well, with a score of {rival.score} ms:
-    {in_ground(rival.point)}
-    {farthest_lines(found)}
+    {place_line(speeds, rival)}
+    {farthest_lines(speeds, found)}
     """
 }
 
-fn farthest_lines(found: Location) -> Text {
-  claim result == wording.farthest(found)
+fn farthest_lines(speeds: Speeds, found: Location) -> Text {
+  claim result == wording.farthest(speeds, found)
 
   farthest = found.farthest else return "No farther point of the grid fits almost as well."
   """
     The farthest that fits almost as well is {away(farthest, found.best)} km away, with a score of {farthest.score} ms:
-    {in_ground(farthest.point)}
+    {place_line(speeds, farthest)}
+    """
+}
+
+fn other_speeds_line(found: Location) -> Text {
+  claim result == wording.other_speeds(found)
+
+  """
+    The slowest speed that fits almost as well is {km(found.slowest)} km/s, and the fastest is {km(found.fastest)} km/s.
+
     """
 }
 
@@ -79,7 +113,12 @@ fn error_rows(schools: [Text], errors: [Int]) -> List<List<Text>> {
 
 fn on_map(point: Point) -> Text { "east {km(point.east)} km, north {km(point.north)} km" }
 
-fn in_ground(point: Point) -> Text { "{on_map(point)}, depth {km(point.depth)} km" }
+fn place_line(speeds: Speeds, other: Fit) -> Text {
+  claim result == wording.place(speeds, other)
+
+  place = "{on_map(other.point)}, depth {km(other.point.depth)} km"
+  if speeds.is_range() { "{place}, speed {km(other.speed)} km/s" } else { place }
+}
 
 fn away(other: Fit, from: Fit) -> Text { km(square_distance(other.point, from.point).isqrt()) }
 

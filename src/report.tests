@@ -1,5 +1,6 @@
 import ./model
 import ./readings { Km }
+import ./survey { Survey }
 
 const place = Point { east: -1500, north: 20_000, depth: 9001 }
 const names: List<Text> = ["Ash", "École Birch", "Cedar", "Dale"]
@@ -15,11 +16,12 @@ const alone = Location {
   fastest: 6000,
 }
 
-fn report_of(found: Location, schools: [Text] = names) -> Text {
+fn report_of(found: Location, schools: [Text] = names, speeds: Speeds = model.only(6000)) -> Text {
+  stations = model.felt_at([(0, 0), (1, 0), (2, 0), (3, 0), (4, 0)], place, 6000).stations
   read = Readings {
     schools,
     first_arrival: Moment.from_ms(86_400_000),
-    tremor: model.felt_at([(0, 0), (1, 0), (2, 0), (3, 0)], place, 6000),
+    tremor: Survey(stations, speeds) catch _ { panic("there are five places") },
   }
 
   across = Axis.covering(-30_000, 30_000, 500)
@@ -66,6 +68,35 @@ test "the farthest goes below the rival, even if it's less than a metre farther"
     east -1.5 km, north -20 km, depth 9.001 km
     The farthest that fits almost as well is 40 km away, with a score of 140 ms:
     east -1.25 km, north -20 km, depth 9.001 km
+
+    School
+    """)
+}
+
+test "a range adds the speed, its own doubt, each location's speed and the other speeds" {
+  rival = Fit { ..best, point: Point { ..place, north: -20_000 }, speed: 5250, score: 130 }
+  farthest = Fit { ..best, point: Point { ..place, north: -30_000 }, speed: 5750, score: 140 }
+  found = Location {
+    ..alone,
+    is_doubtful: true,
+    is_speed_doubtful: true,
+    rival,
+    farthest,
+    slowest: 5000,
+  }
+
+  expect report_of(found, speeds: Axis.covering(4500, 6000, 250)).contains("""
+    every 0.5 km
+    Speed     6 km/s, the best of 4.5 to 6 km/s, every 0.25 km/s
+
+    DOUBTFUL: the best fit is on the boundary of the grid, so the quake may lie outside it.
+    DOUBTFUL: the best speed is at an end of the range, so the true one may lie outside it.
+
+    A location 40 km away fits almost as well, with a score of 130 ms:
+    east -1.5 km, north -20 km, depth 9.001 km, speed 5.25 km/s
+    The farthest that fits almost as well is 50 km away, with a score of 140 ms:
+    east -1.5 km, north -30 km, depth 9.001 km, speed 5.75 km/s
+    The slowest speed that fits almost as well is 5 km/s, and the fastest is 6 km/s.
 
     School
     """)

@@ -2,12 +2,22 @@
 import time
 import ./fit { Fit }
 import ./geometry { square_metres }
-import ./ground { Grid, Point }
+import ./ground { Grid, Speeds }
 import ./search { Location }
 
 // Everything above the table of schools.
-pub spec fn findings(first_arrival: Moment, grid: Grid, found: Location) -> [u8] {
-  summary(first_arrival, grid, found.best) + doubt(found) + "\n" + rival(found) + "\n\n"
+pub spec fn findings(first_arrival: Moment, grid: Grid, speeds: Speeds, found: Location) -> [u8] {
+  summary(first_arrival, grid, found.best)
+    + for_range(speeds, speed(speeds, found.best))
+    + doubts(found)
+    + ("\n" + rival(speeds, found) + "\n")
+    + for_range(speeds, other_speeds(found))
+    + "\n"
+}
+
+// With just one speed, nothing is said of it.
+spec fn for_range(speeds: Speeds, words: [u8]) -> [u8] {
+  if speeds.first == speeds.last { "" } else { words }
 }
 
 // The start is in the years 0 to 9999. `time.format` would show any other as a different time.
@@ -30,30 +40,49 @@ pub spec fn summary(first_arrival: Moment, grid: Grid, best: Fit) -> [u8] {
     + (", every " + km(grid.east.step) + " km\n")
 }
 
-spec fn doubt(found: Location) -> [u8] {
-  if not found.is_doubtful { return "" }
-  "\nDOUBTFUL: the best fit is on the boundary of the grid, so the quake may lie outside it.\n"
+pub spec fn speed(speeds: Speeds, best: Fit) -> [u8] {
+  ("Speed     " + km(best.speed) + " km/s, the best of ")
+    + (km(speeds.first) + " to " + km(speeds.last) + " km/s, every " + km(speeds.step) + " km/s\n")
 }
 
-pub spec fn rival(found: Location) -> [u8] {
+pub spec fn doubts(found: Location) -> [u8] {
+  on_boundary: [u8] =
+    "\nDOUBTFUL: the best fit is on the boundary of the grid, so the quake may lie outside it."
+  at_end: [u8] =
+    "\nDOUBTFUL: the best speed is at an end of the range, so the true one may lie outside it."
+  match (found.is_doubtful, found.is_speed_doubtful) {
+    (false, false) => ""
+    (true, false) => on_boundary + "\n"
+    (false, true) => at_end + "\n"
+    (true, true) => on_boundary + at_end + "\n"
+  }
+}
+
+pub spec fn rival(speeds: Speeds, found: Location) -> [u8] {
   other = found.rival else return "No distant point of the grid fits almost as well."
   ("A location " + km(square_metres(found.best.point, other.point).isqrt()) + " km away")
     + (" fits almost as well, with a score of " + signed_decimal(other.score) + " ms:\n")
-    + (place(other.point) + "\n")
-    + farthest(found)
+    + (place(speeds, other) + "\n")
+    + farthest(speeds, found)
 }
 
-pub spec fn farthest(found: Location) -> [u8] {
+pub spec fn farthest(speeds: Speeds, found: Location) -> [u8] {
   other = found.farthest else return "No farther point of the grid fits almost as well."
   "The farthest that fits almost as well is "
     + (km(square_metres(found.best.point, other.point).isqrt()) + " km away")
     + (", with a score of " + signed_decimal(other.score) + " ms:\n")
-    + place(other.point)
+    + place(speeds, other)
 }
 
-spec fn place(point: Point) -> [u8] {
-  ("east " + km(point.east) + " km, north " + km(point.north) + " km")
-    + (", depth " + km(point.depth) + " km")
+pub spec fn place(speeds: Speeds, other: Fit) -> [u8] {
+  ("east " + km(other.point.east) + " km, north " + km(other.point.north) + " km")
+    + (", depth " + km(other.point.depth) + " km")
+    + for_range(speeds, ", speed " + km(other.speed) + " km/s")
+}
+
+pub spec fn other_speeds(found: Location) -> [u8] {
+  ("The slowest speed that fits almost as well is " + km(found.slowest) + " km/s")
+    + (", and the fastest is " + km(found.fastest) + " km/s.\n")
 }
 
 // Below the headings, each school has one row, with its name and then its own error.
