@@ -1,7 +1,7 @@
-// Chooses the grid to search.
+// Chooses the grid and the speeds to search.
 import ./geometry { steps_through }
 import ./ground { Axis, Metres, Step, max_metres }
-import ./readings { MapKm }
+import ./readings { Km, MapKm }
 
 // How far the grid reaches beyond the outermost schools, unless the user says.
 const border_metres = 50_000
@@ -20,8 +20,8 @@ pub Span is FromText {
 
   fn read(text: Str) -> Span? {
     (before, after) = text.cut(':')
-    low = try MapKm.of(try readings.Km.read(before))
-    high = try MapKm.of(try readings.Km.read(try after))
+    low = try MapKm.of(try Km.read(before))
+    high = try MapKm.of(try Km.read(try after))
     if low <= high { Span { low, high } } else { none }
   }
 }
@@ -69,4 +69,26 @@ pub fn axis(span: Span?, schools: [Metres], step: Step) -> Axis {
   low = max((least - border_metres).floor_div(1000) * 1000, -max_metres)
   high = min((most + border_metres).ceil_div(1000) * 1000, max_metres)
   Axis.covering(low, high, step)
+}
+
+// Kilometres a second, written as LOW:HIGH or as just one speed.
+pub data SpeedSpan { low: Km, high: Km }
+
+pub type SpeedChoice = SpeedSpan
+  where 0.1 <= it.low <= 20 and 0.1 <= it.high <= 20, "must be from 0.1 to 20 km/s",
+    it.low <= it.high, "HIGH can't be below LOW"
+
+pub SpeedSpan is Shown {
+  fn text(self) -> Text {
+    if @low == @high { @low.text() } else { "{@low}:{@high}" }
+  }
+}
+
+pub SpeedSpan is FromText {
+  misfit = "has to be a number with at most 3 decimal places, or two as LOW:HIGH"
+
+  fn read(text: Str) -> SpeedSpan? {
+    (before, after) = text.cut(':')
+    SpeedSpan { low: try Km.read(before), high: try Km.read(after else before) }
+  }
 }

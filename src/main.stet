@@ -5,9 +5,9 @@ import cli
 import csv
 import io
 import system
-import ./area { Span }
+import ./area { Span, SpeedSpan }
 import ./geometry
-import ./ground { Grid, Speeds }
+import ./ground { Grid, Speed, Speeds }
 import ./old_module { OldModule }
 import ./readings { Km, Readings }
 import ./report
@@ -15,14 +15,16 @@ import ./search { Margin }
 import ./survey { Survey }
 
 type Length = Km where 0 < it <= 10_000, "must be above 0, and at most 10000 km"
-type KmPerSecond = Km where 0.1 <= it <= 20, "must be from 0.1 to 20 km/s"
+type SpeedStep = Km where 0.001 <= it <= 20, "must be from 0.001 to 20 km/s"
 type Depths = Span where it.low >= 0, "can't start above the ground"
 
 // Locates an earthquake from the times at which it reached four or more schools.
 data Options {
   // CSV with the columns school, east_km, north_km and arrival (or standard input)
   file: cli.File?,
-  speed: KmPerSecond = 6,  // the wave's speed
+  // the wave's speed, or LOW:HIGH to find it, which needs five schools
+  speed: area.SpeedChoice = SpeedSpan { low: 6, high: 6 },
+  speed_step: SpeedStep = 0.1,  // the step from LOW to HIGH, for at most 200 speeds
   east: Span?,  // where to search, in km (default: 50 km past the schools)
   north: Span?,  // the same, to the north
   depth: Depths = Span { low: 0, high: 40 },  // the depths to search, in km
@@ -31,10 +33,13 @@ data Options {
   margin: Margin = 50,  // how much worse it may fit, for each school
   check: Bool,  // also run the old search of every point, which is slow, and compare the scores
 }
+  where (speed.high.units - speed.low.units) / speed_step.units < 200,
+    "--speed and --speed-step must give at most 200 speeds"
 
 Options is cli.Cli {
   file as "FILE",
   speed as "--speed KM/S",
+  speed_step as "--speed-step KM/S",
   east as "--east LOW:HIGH",
   north as "--north LOW:HIGH",
   depth as "--depth LOW:HIGH",
@@ -43,7 +48,11 @@ Options is cli.Cli {
   margin as "--margin MS"
 }
 
-fn Options.speeds(self) -> Speeds { ground.Axis.covering(@speed.units, @speed.units, 1) }
+fn Options.speeds(self) -> Speeds {
+  claim geometry.steps_through(result, @speed.low.units, @speed.high.units, @speed_step.units)
+
+  ground.Axis.covering(@speed.low.units, @speed.high.units, @speed_step.units)
+}
 
 table Exit    | code: u8 {
   refused     | 1
@@ -60,7 +69,7 @@ claim never uses Stdin except [read_input]
 claim never uses Stdout except [run, cli.read, cli.report]
 
 fn read_input(options: Options) -> Readings {
-  // What's parsed is the whole of the input that was named, at the speed that was chosen.
+  // What's parsed is the whole of the input that was named, at the speeds that were chosen.
   claim before io.reader_or_stdin(path) { path == options.file?.path() }
   claim io.reader_or_stdin.calls.size == 1 and io.Reader.read_all.calls.size <= 1
   claim before io.Reader.read_all(input, _) {
@@ -124,16 +133,29 @@ fn grid_for(options: Options, tremor: Survey) -> Grid {
 }
 
 fn check_score(tremor: Survey, grid: Grid, score: Int) {
-  claim any OldModule.search(stations, speed, searched) returned old_fit {
-    stations == tremor.stations
-      and speed == tremor.speeds.first
-      and searched == grid
-      and succeeds == (old_fit.score == score)
+  // The old search runs on these stations and this grid, at each of the speeds and no other.
+  claim before OldModule.search(stations, speed, searched) {
+    stations == tremor.stations and tremor.speeds.has(speed) and searched == grid
   }
+
+  claim every wanted: Speed {
+    if tremor.speeds.has(wanted) {
+      any OldModule.search(_, speed, _) returned _ { speed == wanted }
+    }
+  }
+
+  // It succeeds just when the score is the lowest of theirs.
+  claim succeeds
+    == ((any OldModule.search returned old_fit { old_fit.score == score })
+      and (every OldModule.search returned old_fit { old_fit.score >= score }))
 
   claim if fails Failure(failure) { failure.exit is :mismatch }
 
-  old_score = OldModule.search(tremor.stations, tremor.speeds.first, grid).score
+  var old_score = Int.max_value()
+  for speed in tremor.speeds.coordinates() {
+    old_score = min(old_score, OldModule.search(tremor.stations, speed, grid).score)
+  }
+
   if old_score != score {
     fail Failure {
       exit: :mismatch,

@@ -402,6 +402,12 @@ test "an option is accepted at its limit, and refused just past it" with scenari
       ("--speed", "0.1", "0.099"),
       ("--speed", "20", "20.001"),
       ("--speed", "6.001", "6.0001"),
+      ("--speed", "0.1:1", "0.099:1"),
+      ("--speed", "19:20", "19:20.001"),
+      ("--speed", "6:6", "6:5.999"),
+      ("--speed", "6:6.001", "6:6.0001"),
+      ("--speed-step", "0.001", "0"),
+      ("--speed-step", "20", "20.001"),
       ("--east", "-10000:-10000", "-10000.001:-10000"),
       ("--north", "10000:10000", "10000:10000.001"),
       ("--depth", "0:0", "-0.001:0"),
@@ -419,6 +425,39 @@ test "an option is accepted at its limit, and refused just past it" with scenari
       expect refused.exit_code == 2 and refused.stdout == ""
       expect refused.stderr.starts_with("quake: {option}")
     }
+  })
+}
+
+test "a range has at most 200 speeds, and a bad one is explained" with scenarios {
+  with_tool(() => {
+    one_point = "exact.csv --east 0:0 --north 0:0 --depth 4:4"
+    expect run_command("{one_point} --speed 0.1:20").stdout
+      .contains("Speed     5 km/s, the best of 0.1 to 20 km/s, every 0.1 km/s")
+    expect run_command("{one_point} --speed 5:6.999 --speed-step 0.01").stdout
+      .contains("Speed     5 km/s, the best of 5 to 6.99 km/s, every 0.01 km/s")
+
+    too_many = "--speed and --speed-step must give at most 200 speeds (see --help)"
+    expect_failure("--speed 5:7 --speed-step 0.01", header, 2, too_many)
+    expect_failure("--speed 7:5", exact, 2, "--speed: HIGH can't be below LOW (see --help)")
+    misfit = "--speed has to be a number with at most 3 decimal places, or two as LOW:HIGH"
+    for speed in ["5:", ":7", "5:6:7", "fast"] {
+      expect_failure("--speed {speed}", exact, 2, "{misfit} (see --help)")
+    }
+  })
+}
+
+test "--check compares the lowest of the old search's scores at every speed" with scenarios {
+  with_tool(() => {
+    arguments = "exact.csv --speed 4.9:5.15 --east 0:0 --north 0:0 --check"
+    expect run_command(arguments).stdout.ends_with("has the same best score.\n")
+    expect OldModule.search.calls.map(call => Int(call.args.speed)) == [4900, 5000, 5100]
+
+    point = ground.Point { east: 0, north: 0, depth: 0 }
+    for score in [9, 7, 8] {
+      OldModule.search.answer_next(old_module.OldFit { point, score })
+    }
+
+    expect_failure(arguments, "", 4, "the old search scores 7 ms, not 0 ms")
   })
 }
 
