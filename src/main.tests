@@ -1,5 +1,6 @@
 // These tests run the real main on a simulated machine.
 import server/scenarios { CommandResult, run_command }
+import ./model
 import ./requests
 
 const example: [u8] = embed "../examples/tremor.csv"
@@ -50,7 +51,8 @@ test "a quake worked out by hand is found" with scenarios {
 
 test "the report is the model's, and the score is the old search's" (seed: u64, is_file: Bool)
     with scenarios {
-  asked = requests.generate(seed)
+  is_range = each(false, true)
+  asked = requests.generate(seed, is_range)
   with_tool(() => {
     scenarios.write_file("asked.csv", asked.csv)
     ran = if is_file {
@@ -60,15 +62,17 @@ test "the report is the model's, and the score is the old search's" (seed: u64, 
     }
 
     places = Set.of(asked.stations.map(station => station.place)).size
-    if places < 4 {
-      refusal = "quake: too few stations: {places} of the 4 different places needed\n"
+    needed = if is_range { 5 } else { 4 }
+    if places < needed {
+      refusal = "quake: too few stations: {places} of the {needed} different places needed\n"
       expect ran == CommandResult { exit_code: 1, stderr: refusal }
     } else {
       expect ran == CommandResult { stdout: asked.expected_report(ran.stdout) }
 
       // Unlike --check, this gives the old search stations and a grid that the command didn't make.
-      old_score = OldModule.search(asked.stations, asked.speed, asked.grid).score
-      expect ran.stdout.contains("\nScore     {old_score} ms")
+      old_scores = model.each_speed(asked.speeds)
+        .map(speed => OldModule.search(asked.stations, speed, asked.grid).score)
+      expect ran.stdout.contains("\nScore     {old_scores.sorted()[0]} ms")
     }
   })
 }

@@ -2,7 +2,7 @@
 // calls the program's code for reading rows, choosing a grid, searching or reporting.
 import random
 import time
-import ./ground { Axis, Grid, Point, Speed }
+import ./ground { Axis, Grid, Point, Speed, Speeds }
 import ./model { between, is_on_face, one_of }
 import ./survey { Station, Survey }
 
@@ -13,7 +13,7 @@ pub data Request {
   schools: List<Text>,
   stations: List<Station>,
   clock_ms: Int,  // The time from which the stations' arrivals count.
-  speed: Speed,
+  speeds: Speeds,
   grid: Grid,
   distant: Int,
   margin: Int,
@@ -66,8 +66,9 @@ fn csv_of(edit rng: random.Rng, schools: [Text], stations: [Station], clock_ms: 
   lines.join(ending) + one_of(edit rng, ["", ending])
 }
 
-// An option that has its default value is left out. About one request in seven has too few places.
-pub fn generate(seed: u64) -> Request {
+// An option that has its default value is left out. About one request in seven has too few places,
+// or more with a range of speeds.
+pub fn generate(seed: u64, is_range: Bool) -> Request {
   var rng = random.new(seed)
   area = model.wide_grid(edit rng, 2000)
   speed = if rng.below(3) == 0 { 6000 } else { model.any_speed(edit rng) }
@@ -93,7 +94,15 @@ pub fn generate(seed: u64) -> Request {
   any_length = between(edit rng, 1, min(20 * step, 10_000_000))
   distant = one_of(edit rng, [10_000, min(3 * step, 10_000_000), any_length])
   margin = one_of(edit rng, [0, 3, 50, 50, 2000, model.day_ms])
-  if speed != 6000 { arguments.push("--speed {km(speed)}") }
+  speeds = if is_range { model.speeds_near(edit rng, speed) } else { model.only(speed) }
+  if is_range or rng.below(4) == 0 {
+    high = min(speeds.last + rng.below(speeds.step), 20_000)
+    arguments.push("--speed {km(speeds.first)}:{km(high)}")
+  } else if speed != 6000 {
+    arguments.push("--speed {km(speed)}")
+  }
+
+  if speeds.step != 100 { arguments.push("--speed-step {km(speeds.step)}") }
   if step != 500 { arguments.push("--step {km(step)}") }
   if distant != 10_000 { arguments.push("--distant {km(distant)}") }
   if margin != 50 { arguments.push("--margin {margin}") }
@@ -106,7 +115,7 @@ pub fn generate(seed: u64) -> Request {
     schools,
     stations,
     clock_ms,
-    speed,
+    speeds,
     grid: Grid {
       east: axis_of(spans[0], step),
       north: axis_of(spans[1], step),
@@ -129,7 +138,12 @@ fn best_lines(point: Point) -> Text {
   "Location  {on_map(point)}\nDepth     {km(point.depth)} km\n"
 }
 
-fn place_line(point: Point) -> Text { "{on_map(point)}, depth {km(point.depth)} km" }
+fn place_line(tremor: Survey, point: Point) -> Text {
+  place = "{on_map(point)}, depth {km(point.depth)} km"
+  speeds = model.each_speed(tremor.speeds)
+  slowest = speeds.sorted_by(speed => (model.score_at(tremor, speed, point), speed))[0]
+  if speeds.size == 1 { place } else { "{place}, speed {km(slowest)} km/s" }
+}
 
 // Of the points with the least score, the one that's shown, or any if none of them is.
 fn winner(scored: [(Point, Int)], is_shown: fn(Point) -> Bool) -> (Point, Int)? {
@@ -140,12 +154,18 @@ fn winner(scored: [(Point, Int)], is_shown: fn(Point) -> Bool) -> (Point, Int)? 
 // The whole report, from the score of every point. Where points tie, the command may choose any, so
 // its own report, `shown`, is used to break ties and for nothing else.
 pub fn Request.expected_report(self, shown: Str) -> Text {
-  tremor = Survey(@stations, model.only(@speed)) catch _ { panic("a refusal has no report") }
-  scored = model.points(@grid).map(point => (point, model.score(tremor, point)))
-  (best, score) =
-    winner(scored, point => shown.starts_with(best_lines(point))) else panic("a grid has points")
+  tremor = Survey(@stations, @speeds) catch _ { panic("a refusal has no report") }
+  speed_count = model.each_speed(@speeds).size
+  is_range = speed_count > 1
+  trials = model.trials(tremor, @grid)
+  scored = trials.chunks(speed_count)
+    .map(there => (there[0].point, there.map(trial => trial.score).sorted()[0]))
+  least = trials.map(trial => trial.order(@grid, @speeds)).min()
+  ties = trials.filter(trial => least == trial.order(@grid, @speeds))
+  chosen = ties.first_where(trial => shown.starts_with(best_lines(trial.point))) else ties[0]
+  model.Trial { point: best, speed, score } = chosen
 
-  starts = @stations.map(station => station.arrival - model.travel_ms(best, station.place, @speed))
+  starts = @stations.map(station => station.arrival - model.travel_ms(best, station.place, speed))
   start = starts.filter(start => starts.sum(other => (other - start).abs()) == score).max()
     else panic("one of them gave the score")
   sides = [("east", @grid.east), ("north", @grid.north), ("depth", @grid.depth)].map(
@@ -155,30 +175,59 @@ pub fn Request.expected_report(self, shown: Str) -> Text {
   var out = best_lines(best)
   out.add("Began     {time.format(Moment.from_ms(@clock_ms + start))}\n")
   out.add("Score     {score} ms of timing error in all\n")
-  out.add("Grid      {sides.join(", ")}, every {km(@grid.depth.step)} km\n\n")
-  if scored.any(((point, other)) => other == score and is_on_face(point, @grid)) {
-    out.add("DOUBTFUL: the best fit is on the boundary of the grid, ")
-    out.add("so the quake may lie outside it.\n\n")
+  out.add("Grid      {sides.join(", ")}, every {km(@grid.depth.step)} km\n")
+  if is_range {
+    out.add("Speed     {km(speed)} km/s, the best of {km(@speeds.first)} to {km(@speeds.last)} ")
+    out.add("km/s, every {km(@speeds.step)} km/s\n")
   }
+
+  var doubts = ""
+  if scored.any(((point, other)) => other == score and is_on_face(point, @grid)) {
+    doubts.add("DOUBTFUL: the best fit is on the boundary of the grid, ")
+    doubts.add("so the quake may lie outside it.\n")
+  }
+
+  if is_range and not (@speeds.first < speed < @speeds.last) {
+    doubts.add("DOUBTFUL: the best speed is at an end of the range, ")
+    doubts.add("so the true one may lie outside it.\n")
+  }
+
+  out.add(if doubts == "" { "\n" } else { "\n{doubts}\n" })
 
   rivals = scored.filter(
     ((point, other)) => model.square_metres(point, best) >= @distant * @distant
       and other <= score + @margin * @stations.size
   )
   shown_places = shown.lines().filter(line => line.starts_with("east "))
-  if winner(rivals, point => shown_places.first() == place_line(point)) is some((rival, other)) {
+  if winner(rivals, point => shown_places.first() == place_line(tremor, point))
+      is some((rival, other)) {
     away = km(model.square_metres(rival, best).isqrt())
     out.add("A location {away} km away fits almost as well, with a score of {other} ms:\n")
-    out.add("{place_line(rival)}\n")
-    out.add(farthest_lines(rivals, best, rival, shown_places.get(1)))
+    out.add("{place_line(tremor, rival)}\n")
+    out.add(farthest_lines(tremor, rivals, best, rival, shown_places.get(1)))
   } else {
     out.add("No distant point of the grid fits almost as well.\n")
+  }
+
+  if is_range {
+    fitting = trials
+      .filter(trial => trial.score <= score + @margin * @stations.size)
+      .map(trial => trial.speed)
+      .sorted()
+    out.add("The slowest speed that fits almost as well is {km(fitting[0])} km/s, ")
+    out.add("and the fastest is {km(fitting[fitting.size - 1])} km/s.\n")
   }
 
   "{out}\n{errors_table(@schools, starts.map(implied => implied - start))}"
 }
 
-fn farthest_lines(rivals: [(Point, Int)], best: Point, named: Point, shown: Str?) -> Text {
+fn farthest_lines(
+  tremor: Survey,
+  rivals: [(Point, Int)],
+  best: Point,
+  named: Point,
+  shown: Str?,
+) -> Text {
   most = rivals.map(((point, _)) => model.square_metres(point, best)).max()
     else panic("one of them was named")
   if most == model.square_metres(named, best) {
@@ -186,11 +235,11 @@ fn farthest_lines(rivals: [(Point, Int)], best: Point, named: Point, shown: Str?
   }
 
   equally_far = rivals.filter(((point, _)) => model.square_metres(point, best) == most)
-  (farthest, score) =
-    winner(equally_far, point => shown == place_line(point)) else panic("one of them is that far")
+  (farthest, score) = winner(equally_far, point => shown == place_line(tremor, point))
+    else panic("one of them is that far")
   """
     The farthest that fits almost as well is {km(most.isqrt())} km away, with a score of {score} ms:
-    {place_line(farthest)}
+    {place_line(tremor, farthest)}
 
     """
 }
