@@ -152,7 +152,14 @@ fn check_score(tremor: Survey, grid: Grid, score: Int) {
   claim if fails Failure(failure) { failure.exit is :mismatch }
 
   var old_score = Int.max_value()
-  for speed in tremor.speeds.coordinates() {
+  for done, speed in tremor.speeds.coordinates() {
+    invariant every OldModule.search returned old_fit { old_fit.score >= old_score }
+    invariant if done == 0 {
+      old_score == Int.max_value()
+    } else {
+      any OldModule.search returned old_fit { old_fit.score == old_score }
+    }
+
     old_score = min(old_score, OldModule.search(tremor.stations, speed, grid).score)
   }
 
