@@ -81,6 +81,11 @@ fn from_times(tremor: Survey, speed: Speed, point: Point, times: [TravelTime]) -
 
   start = median(starts)
   errors = starts.map(implied => implied - start)
+
+  // These are the parts of `is_true`. Without them, its proof takes most of a minute.
+  prove errors == tremor.stations.map(station => implied_start(station, speed, point) - start)
+  prove errors.sum(error => error.abs()) == spread(starts, start)
+  prove any station in tremor.stations { start == implied_start(station, speed, point) }
   Fit { point, speed, start, errors, score: errors.sum(error => error.abs()) }
 }
 
