@@ -8,7 +8,7 @@
 // The slopes are added up before that corner is chosen, so they can cancel. That matters when the
 // schools are close together: moving the quake then changes all their travel times alike.
 import ./fit { implied_start, total_error }
-import ./ground { Grid, Metres, Point, Speed, square_distance }
+import ./ground { Grid, Metres, Point, Speed, is_no_farther, square_distance }
 import ./old_module { travel_ms }
 import ./survey { Station, Survey }
 
@@ -88,6 +88,48 @@ pub fn least_score(tremor: Survey, speed: Speed, block: Grid) -> i128 {
 
   // Any two halves give a true bound, and this order gives the best one near the middle.
   views.sort_by(seen => seen.latest)
+  prove every point: Point, start: Int {
+    errors(views, speed, point, start) == total_error(tremor, speed, point, start)
+  } by {
+    same_errors(tremor, speed, unsorted, views, point, start)
+  }
+
+  prove every point: Point {
+    if block.has(point) { all_hold_at(views, point, speed, middle) }
+  }
+
+  together = least_errors(views, speed, middle, corner)
+  if not tremor.speeds.is_range() { return together }
+
+  // Two far-apart towns may each fill one of the halves, and then no slopes cancel. A range would
+  // pay for that at every speed, so it also bounds each side of the map by itself.
+  (near, far) = sides(views, tremor.stations[0].place)
+  apart = least_errors(near, speed, middle, corner) + least_errors(far, speed, middle, corner)
+  max(together, apart)
+}
+
+// The stations that are at most half as far from `home` as the farthest is, and then the rest.
+fn sides(views: [View], home: Point) -> (List<View>, List<View>) {
+  claim every seen in result.0 + result.1 { views.has(seen) }
+  claim every speed: Speed, point: Point, start: Int {
+    errors(result.0, speed, point, start) + errors(result.1, speed, point, start)
+      == errors(views, speed, point, start)
+  }
+
+  square_reach = views.map(seen => square_distance(seen.station.place, home)).max() else 0
+  near = views.filter(seen => 4 * square_distance(seen.station.place, home) <= square_reach)
+  far = views.filter(seen => 4 * square_distance(seen.station.place, home) > square_reach)
+  (near, far)
+}
+
+// The least that these stations' errors add up to, in the box that has this middle and corner.
+fn least_errors(views: [View], speed: Speed, middle: Point, corner: Point) -> i128 {
+  claim every point: Point, start: Int {
+    if is_no_farther(point, corner, middle) and all_hold_at(views, point, speed, middle) {
+      result <= errors(views, speed, point, start)
+    }
+  }
+
   half = views.size / 2
   early = views[..half]
   late = views[views.size - half..]
@@ -102,17 +144,12 @@ pub fn least_score(tremor: Survey, speed: Speed, block: Grid) -> i128 {
   fall_down = greatest_fall(down, corner.depth - middle.depth)
   fall = fall_east + fall_north + fall_down
   prove every point: Point, start: Int {
-    if block.has(point) {
-      at_middle - fall <= total_error(tremor, speed, point, start) * speed
+    if is_no_farther(point, corner, middle) and all_hold_at(views, point, speed, middle) {
+      at_middle - fall <= errors(views, speed, point, start) * speed
     }
   } by {
-    if block.has(point) {
-      prove every seen in views { seen.holds_at(point, speed, middle) }
+    if is_no_farther(point, corner, middle) and all_hold_at(views, point, speed, middle) {
       halves_apart(views, half, speed, middle, point, start)
-      prove errors(views, speed, point, start) == total_error(tremor, speed, point, start) by {
-        same_errors(tremor, speed, unsorted, views, point, start)
-      }
-
       prove 1000 * east * (point.east - middle.east) <= unit * fall_east
       prove 1000 * north * (point.north - middle.north) <= unit * fall_north
       prove 1000 * down * (point.depth - middle.depth) <= unit * fall_down

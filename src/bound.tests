@@ -37,3 +37,24 @@ test "a block larger than the town is ruled out, if it lies in the wrong directi
   block = cube(Point { east: -50_000, north: 20_000, depth: 0 }, 10_000, 1000)
   expect least_score(model.felt_at(town, source, 6000), 6000, block) > 1000
 }
+
+test "no point of a block scores less than its bound at any speed of a range" (seed: u64) {
+  for (tremor, grid) in model.ranged_worlds(seed) {
+    for speed in model.each_speed(tremor.speeds) {
+      bound = least_score(tremor, speed, grid)
+      expect model.points(grid).all(point => bound <= model.score_at(tremor, speed, point))
+    }
+  }
+}
+
+test "with a range, a block is ruled out though it suits the delay between two far-apart towns" {
+  towns =
+    [-400_000, 400_000].flat_map(centre => town.map(((east, north)) => (centre + east, north)))
+  felt = model.felt_at(towns, Point { east: 0, north: 0, depth: 8000 }, 6000)
+  tremor = Survey(felt.stations, Axis.covering(5000, 7000, 100))
+  block = cube(Point { east: -2000, north: 300_000, depth: 0 }, 10_000, 1000)
+  expect least_score(felt, 6000, block) < 0
+  expect 1000 < least_score(tremor, 6000, block)
+  expect model.points(block)
+    .all(point => least_score(tremor, 6000, block) <= model.score_at(tremor, 6000, point))
+}

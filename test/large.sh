@@ -4,13 +4,13 @@ set -eu
 
 # Prints what some schools, scattered over a square, would see of a quake at 40 km east, 25 km south
 # and 9 km down. The arguments are how many schools, the square's side in km, and the most that a
-# clock is late, in ms.
+# clock is late, in ms. A fourth shares them between two squares, that many km apart along each axis.
 schools() {
-  awk -v count="$1" -v side="$2" -v noise="$3" 'BEGIN {
+  awk -v count="$1" -v side="$2" -v noise="$3" -v gap="${4-0}" 'BEGIN {
     print "school,east_km,north_km,arrival"
     for (i = 1; i <= count; i++) {
-      east = sprintf("%.3f", ((i * 0.7548776662) % 1 - 0.5) * side)
-      north = sprintf("%.3f", ((i * 0.5698402910) % 1 - 0.5) * side)
+      east = sprintf("%.3f", ((i * 0.7548776662) % 1 - 0.5) * side + (i % 2 - 0.5) * gap)
+      north = sprintf("%.3f", ((i * 0.5698402910) % 1 - 0.5) * side + (i % 2 - 0.5) * gap)
       seconds = sqrt((east - 40) ^ 2 + (north + 25) ^ 2 + 81) / 6 + (i * i * 0.618034) % 1 * noise / 1000
       printf "School %d,%s,%s,2027-01-06T10:%d:%06.3fZ\n", i, east, north, 15 + int(seconds / 60), seconds % 60
     }
@@ -46,6 +46,11 @@ expect_report 'fits almost as well is 14 km away, with a score of 13670 ms' trem
 
 # Every point fits, so the farthest is a corner.
 expect_report 'east -446 km, north 447 km, depth 40 km' tremor.csv --margin 86400000
+
+# Unless each town is bounded by itself, this takes over a minute.
+schools 200 6 80 800 > tremor.csv
+timeout 20 "$PROGRAM" tremor.csv --speed 5:7 > out || { echo "two towns failed, or took over 20 s"; exit 1; }
+grep -qF 'Speed     6 km/s' out || { echo "two towns: $(head -n 20 out)"; exit 1; }
 
 # Every number is at one of its limits.
 cat > tremor.csv <<'END'

@@ -160,6 +160,10 @@ proof fn not_farther(
 
 // All the stations
 
+spec fn all_hold_at(views: [View], point: Point, speed: Speed, middle: Point) -> Bool {
+  every seen in views { seen.holds_at(point, speed, middle) }
+}
+
 spec fn errors(views: [View], speed: Speed, point: Point, start: Int) -> Int {
   claim result >= 0
 
