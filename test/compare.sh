@@ -1,12 +1,13 @@
 #!/bin/sh
 # Compares the built program, $PROGRAM, with the old search on made-up quakes that are too large for
-# the tests in src/: up to 250,000 points and 100 schools, anywhere on the map.
+# the tests in src/: up to 250,000 points and 100 schools, anywhere on the map. The last 20 have a
+# range of speeds.
 set -eu
 
 # Writes tremor.csv, the options to run it with, and the line of the report that describes that
 # grid. It has its own random numbers, so that a seed gives the same quake with every awk.
 make_quake() {
-  awk -v seed="$1" '
+  awk -v seed="$1" -v is_range="$(($1 > 60))" '
     function between(low, high) {
       seed = seed * 48271 % 2147483647
       return low + seed % (high - low + 1)
@@ -44,14 +45,24 @@ make_quake() {
           int(ms / 3600000), int(ms / 60000) % 60, ms % 60000 / 1000 > "tremor.csv"
       }
 
+      # A range has two to five speeds, which lie around the true one or just miss it.
+      speeds = km(speed)
+      if (is_range) {
+        gap = 10 ^ between(0, 2)
+        steps = between(1, 4)
+        fastest = speed + between(-1, steps + 1) * gap
+        if (fastest > 20000) fastest = 20000
+        speeds = km(fastest - steps * gap) ":" km(fastest) " --speed-step " km(gap)
+      }
+
       print "--east", span(0, ":"), "--north", span(1, ":"), "--depth", span(2, ":"),
-        "--step", km(step), "--speed", km(speed) > "options"
+        "--step", km(step), "--speed", speeds > "options"
       printf "Grid      east %s km, north %s km, depth %s km, every %s km\n",
         span(0, " to "), span(1, " to "), span(2, " to "), km(step) > "grid"
     }'
 }
 
-for seed in $(seq 1 60); do
+for seed in $(seq 1 80); do
   make_quake "$seed"
   if ! "$PROGRAM" tremor.csv $(cat options) --check > out ||
     ! grep -qF 'has the same best score' out || ! grep -qxFf grid out; then

@@ -47,6 +47,11 @@ expect_report 'fits almost as well is 14 km away, with a score of 13670 ms' trem
 # Every point fits, so the farthest is a corner.
 expect_report 'east -446 km, north 447 km, depth 40 km' tremor.csv --margin 86400000
 
+# The same schools, at 21 speeds and then at the most that a range may have.
+timeout 10 "$PROGRAM" tremor.csv --speed 5:7 > out || { echo "21 speeds failed, or took over 10 s"; exit 1; }
+expect_report 'is 6 km/s, and the fastest is 6 km/s' tremor.csv --speed 5:7
+expect_report 'Speed     6 km/s, the best of 0.1 to 20 km/s' tremor.csv --speed 0.1:20
+
 # Unless each town is bounded by itself, this takes over a minute.
 schools 200 6 80 800 > tremor.csv
 timeout 20 "$PROGRAM" tremor.csv --speed 5:7 > out || { echo "two towns failed, or took over 20 s"; exit 1; }
@@ -64,3 +69,8 @@ for speed in 0.1 20; do
   expect_report 'has the same best score' tremor.csv --check \
     --speed "$speed" --depth 0:10000 --step 200 --distant 10000 --margin 86400000
 done
+
+# So is every number of a range, which needs a fifth place.
+echo E,0,0,2027-01-06T12:00:00Z >> tremor.csv
+expect_report 'has the same best score' tremor.csv --check \
+  --speed 0.1:20 --depth 0:10000 --step 1000 --distant 10000 --margin 86400000
