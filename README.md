@@ -1,6 +1,6 @@
 # Locating a School Quake
 
-`quake` locates an earthquake from the times at which it reached four or more schools. It finds the same best score as the schools' old C module, which tries every point of an underground grid. But it halves the ground into blocks, bounds the error that's possible in each, and discards those that can't win. The points that are left are scored by the old module's travel-time predictor.
+`quake` locates an earthquake from the times at which it reached four or more schools, and with five it can find the wave's speed too. It finds the same best score as the schools' old C module, which tries every point of an underground grid. But it halves the ground into blocks, bounds the error that's possible in each, and discards those that can't win. The points that are left are scored by the old module's travel-time predictor.
 
 ## Running it
 Build it with `stet release -o out/quake`, which needs a C compiler. Keep out/quake.foreign beside the program.
@@ -41,53 +41,80 @@ If distant points fit almost as well, the report names the best of them, and the
 
 If none is farther than the first, it says `No farther point of the grid fits almost as well.` Only the grid is searched, so if the farthest is at its side or bottom, a larger grid may have a farther one.
 
+### Finding the speed
+A wrong speed can mislead without warning. The quake in examples/slow_waves.csv is 12 km deep, with waves of 5.3 km/s, and the default speed puts it at 6.5 km. If you don't know the speed, give a range. That needs schools in five different places.
+
+    $ out/quake examples/slow_waves.csv --speed 5:7 | head -n 9
+    Location  east 12 km, north -8 km
+    Depth     14 km
+    Began     2027-01-06T10:15:29.597Z
+    Score     54 ms of timing error in all
+    Grid      east -72 to 92 km, north -84 to 78 km, depth 0 to 40 km, every 0.5 km
+    Speed     5.1 km/s, the best of 5 to 7 km/s, every 0.1 km/s
+
+    No distant point of the grid fits almost as well.
+    The slowest speed that fits almost as well is 5 km/s, and the fastest is 5.9 km/s.
+
+**Depth and speed trade off:** a deeper quake with slower waves gives much the same arrivals, as it does here. So schools that know their speed should give just that one.
+
+A best speed that's the first or last of the range is marked `DOUBTFUL`, as it is with `--speed 5.5:7`. A distant location may fit at quite a different speed, so its line ends with its own.
+
+### Options
 | Option | Default | Meaning |
 |-|-|-|
-| `--speed KM/S` | 6 | The wave's speed |
+| `--speed KM/S`, `--speed LOW:HIGH` | 6 | The wave's speed, or the range to find it in |
+| `--speed-step KM/S` | 0.1 | The step between a range's speeds, of which there may be 200 |
 | `--east LOW:HIGH`, `--north LOW:HIGH` | 50 km past the schools | Where to search, in km |
 | `--depth LOW:HIGH` | 0:40 | The depths to search, in km |
 | `--step KM` | 0.5 | The distance between the grid's points |
 | `--distant KM` | 10 | How far away another location has to be to be reported |
 | `--margin MS` | 50 | How much worse it may fit, for each school |
-| `--check` | | Also run the old search, and compare the scores |
+| `--check` | | Also run the old search at each speed, and compare its lowest score |
 
 It exits with 0 for a location, even a doubtful one, 1 for too few stations, 2 for bad input or options, 3 if the report couldn't be written, and 4 if `--check` finds a different score.
 
-These times are with the default options, and include finding the farthest location, which usually adds little.
+### How long it takes
+These times are with the default grid and margin, and are for the whole report.
 
-| Stations | Points | Time |
-|-|-|-|
-| The example | 8 million | 5 ms, where the old search takes 0.6 s |
-| Five schools along a road | 5 million | 10 ms |
-| 200 schools across 800 km | 260 million | 12 ms |
-| 200 schools along an 800 km road | 30 million | 60 ms |
-| 200 schools in just two towns, 1,100 km apart | 270 million | 2.5 s |
-| Four classrooms 10 m apart | 3 million | 2 s, where the old search takes 0.3 s |
+| Stations | Points | One speed | `--speed 5:7` |
+|-|-|-|-|
+| examples/tremor.csv | 8 million | 7 ms, where the old search takes 0.8 s | 17 ms, where it takes 18 s |
+| Five schools along a road | 5 million | 14 ms | 60 ms |
+| 200 schools across 800 km | 260 million | 17 ms | 0.1 s |
+| 200 schools along an 800 km road | 30 million | 25 ms | 0.25 s |
+| 200 schools in just two towns, 1,100 km apart | 270 million | 4 s | 3 s |
+| Five classrooms within 15 m | 3 million | 3.5 s, where the old search takes 0.3 s | 75 s |
 
-The score is always exact, and blocks that tie to within a few milliseconds can't be discarded. So if all the stations are within a few hundred metres, it can be slower than the old search. A fine step can then be very slow. That starts at about 100 m for such stations, and at 10 m for schools across a town. Clocks that are seconds out make more ties too: with those, the two towns take about 10 s.
+With 200 speeds, the schools across 800 km take up to 2 s, and the two towns about 20 s.
+
+The score is always exact, and blocks that tie to within a few milliseconds can't be discarded. So if all the stations are within a few hundred metres, it can be slower than the old search. A fine step can then be very slow. That starts at about 100 m for such stations, and at 10 m for schools across a town. Clocks that are seconds out make more ties too: with those, the two towns take about 10 s, or a minute with `--speed 5:7`.
 
 ## What's proved
 These hold for any input and options, in a run that finishes.
 
 **What's searched**
 - The stations are the rows of the file that was named, or of standard input: all of them, in order, each with its own name, place and time. The proof starts from the rows that the CSV library returns.
-- Rows that can be read are accepted, unless their arrivals are more than a day apart or they're in fewer than four places. Then no report is printed, and the exit code isn't 0.
+- Rows that can be read are accepted, unless their arrivals are more than a day apart or they're in fewer than four places, or five with a range of speeds. Then no report is printed, and the exit code isn't 0.
 - The grid has every step from LOW that doesn't pass HIGH, and no other point. Without `--east` or `--north`, LOW and HIGH are the nearest whole kilometres that are 50 km past all the schools, or else the map's edge.
-- The speed, the distance and the margin are the chosen ones too. The proof starts from the options once they've been parsed.
+- The speeds are every step from their LOW that doesn't pass their HIGH, and no other. The distance and the margin are the chosen ones too. The proof starts from the options once they've been parsed.
 
 **What's found**
-- The location is a point of the grid, and no other point has a lower score, whenever the quake began.
-- Each station's error is the true one for that location and start time, and the score is their sum, ignoring signs.
-- The fit is doubtful just when it's on the boundary. A fit that isn't doubtful scores less than every point on the boundary.
-- A distant location is found just when one fits within the margin, and it's the best of those.
-- When there is one, no point of the grid that fits within the margin is farther from the best fit than the farthest location that's named. A second is named only if it's farther than the first, and no point that's as far has a lower score.
-- Each of those locations is a point of the grid, fits within the margin and has its own true score.
+- The best fit is a point of the grid at one of the speeds. No point has a lower score at any of them, whenever the quake began.
+- Each station's error is the true one for that location, speed and start time, and the score is their sum, ignoring signs.
+- The fit is doubtful just when it's on the boundary. A fit that isn't doubtful scores less than every point on the boundary, at every speed.
+- Its speed is doubtful just when it's the first or last of a range. A fit with neither doubt also scores less than every point at those two speeds.
+- Ties go to the boundary, then to the first or last speed, and then to the slower speed.
+- A distant location is found just when one fits within the margin at any of the speeds, and it's the best of those.
+- When there is one, no point of the grid that fits within the margin at any of the speeds is farther from the best fit than the farthest location that's named. A second is named only if it's farther than the first, and no point that's as far has a lower score.
+- Each of those locations is a point of the grid, fits within the margin and has its own true score, which is its lowest at any of the speeds. Its speed is the slowest that gives that score.
+- Some point fits within the margin at the slowest speed that's named, and some point at the fastest. None does at any speed of the range that's outside those two.
 
 **What's printed**
-- The report has the location, score and grid as they were found, with no coordinate rounded. It has the DOUBTFUL line just when the fit is doubtful, and a distant location's place, distance and score just when one was found. Below that it has the same for the farthest, or the line that says that none is farther.
+- The report has the location, score and grid as they were found, with no coordinate rounded. It has each DOUBTFUL line just when there's that doubt, and a distant location's place, distance and score just when one was found. Below that it has the same for the farthest, or the line that says that none is farther.
+- With a range, it also has the best speed, the range, each distant location's speed, and the slowest and fastest. With one speed, it has none of those.
 - The start time is in the years 0 to 9999, so it can be written as a date.
 - Each school has one row in the table, with its own name and its own error. The proof stops where libraries line up those rows, and write the start time as a date.
-- The output is that report and nothing else. With `--check`, it's only printed if the old search gave the same score for the same stations, speed and grid, and a last line says so.
+- The output is that report and nothing else. With `--check`, it's only printed if the old search ran at each speed, with the same stations and grid, and its lowest score was the same, and a last line says so.
 
 **Checked on every call:** each travel time that this search gets from C is the distance over the speed, rounded down. The proofs rest on that check, and the C code runs in a sandbox. Overflow is also checked as the program runs, and is proved not to happen in a block's bound.
 
@@ -98,7 +125,7 @@ These hold for any input and options, in a run that finishes.
 - Turning CSV into rows and the command line into options, including their limits and defaults.
 - The table's layout, the date's text, the wording of errors, and which exit code each has.
 
-The tests send made-up files and options through the whole command, and compare every byte of its report with a plain model's, and its score with the old search's. Those have up to 60 schools and 2,000 points, anywhere on the map. The scripts in test/ compare the built program with the old search on 60 quakes of up to 100 schools and 250,000 points, and on a few with millions of points. slow/many_rows.sh, which is run by hand, gives it 10 million rows.
+The tests send made-up files and options through the whole command, and compare every byte of its report with a plain model's, and its score with the old search's. Those have up to 60 schools, 2,000 points and six speeds, anywhere on the map. The scripts in test/ compare the built program with the old search on 80 quakes of up to 100 schools and 250,000 points, 20 of them with a range of speeds, and on a few with millions of points. slow/many_rows.sh, which is run by hand, gives it 10 million rows.
 
 ## The code
 - legacy/ is the old C module, and src/old_module.stet calls it.
