@@ -211,6 +211,7 @@ pub fn Grid.points(self) -> List<Point> {
   depths = @depth.coordinates()
   var points = List<Point>()
   for i, east in easts {
+    // The easts that are done have all their points.
     invariant has_every_point(points, easts[..i], norths, depths)
 
     for j, north in norths {

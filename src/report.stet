@@ -34,6 +34,8 @@ pub fn text(read: Readings, grid: Grid, found: Location) -> Text {
   out.add("\n{rival_lines(speeds, found)}\n")
   if speeds.is_range() { out.add(other_speeds_line(found)) }
   out.add("\n")
+
+  // Only the table is left to add.
   prove out == wording.findings(read.first_arrival, grid, read.tremor.speeds, found)
   rows = error_rows(read.schools, found.best.errors)
   out.add(unicode.format_table(rows, [:left, :right]))
