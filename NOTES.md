@@ -1,16 +1,21 @@
 # Notes
 
+## Open question
+- Should `--brief` warn of a doubtful fit or a distant location? Its ticket mentions neither, but SPEC.md and rules 4, 5 and 8 say that I'm always told. So on just those runs, the warnings follow the ticket's line, on the same line. To leave them out, those rules would have to change.
+
 ## Rules that must always hold
 1. The best score is the lowest that the old search finds on the same grid at any of the speeds that I asked for. No ground is thrown away that could have fitted better.
 2. The location is a point of the grid. The timing errors shown are those of the point and speed shown, and the score shown is their sum.
 3. With too few stations, I get a refusal and no location.
-4. A best fit on the grid's boundary is marked as doubtful, even if a point inside ties with it. A report with no DOUBTFUL line scores less than every point on the boundary at every speed, and less than every point at the first or last speed of a range.
+4. A best fit on the grid's boundary is marked as doubtful, even if a point inside ties with it. A report or a `--brief` line that doesn't say DOUBTFUL scores less than every point on the boundary at every speed, and less than every point at the first or last speed of a range.
 5. If a distant location fits almost as well, at any speed, I'm told. One that I'm told about really is distant, and really does fit almost as well.
 6. The stations that are searched are my file's rows, and the grid and the speeds are the ones that I asked for.
 7. The report shows the score, any distant location, any speeds and each school's error as they were found, beside the right names.
 8. When I'm told of a distant location, no point of the grid that fits almost as well, at any speed, is farther from the best fit than the farthest one that I'm told of.
 9. That one is a point of the grid, it really does fit almost as well, and the distance and score shown are its own.
 10. No speed that fits almost as well lies outside the slowest and fastest that I'm told of, and both of those really do fit.
+11. The `--brief` line's time, place, depth, speeds and score are the ones that the full report gives for the same input and options.
+12. Without `--brief`, the report is exactly what it was before there was such an option.
 
 ## Other rules
 - legacy/ is the schools' old module.
@@ -39,4 +44,6 @@
 - An arrival outside the years 1 to 9999 in UTC is refused, so that the start time can always be written as a date.
 - A school's name has at most 500 characters, and may be empty.
 - A control character in a school's name is shown as U+FFFD, so a name can't add a line to the report.
-- `--check` compares the lowest of the old search's scores at all the speeds. If that's different, no report is printed.
+- `--check` compares the lowest of the old search's scores at all the speeds. If that's different, no report or line is printed.
+- The `--brief` line counts every row as a school, even if two share a name or a place. With a range, it gives the slowest and fastest speeds even when they're the same.
+- Its warnings come last, after any `, checked`, and each follows a semicolon. They're the report's, in the report's order: the boundary, the speed, the best distant location and then the farthest. Where the report says that there's no distant or farther point, the line says nothing.
