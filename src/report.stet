@@ -42,13 +42,29 @@ pub fn text(read: Readings, grid: Grid, found: Location) -> Text {
   out
 }
 
+// One line in place of the report. `is_checked` says that the old search has agreed.
+pub fn brief(read: Readings, found: Location, is_checked: Bool) -> Text {
+  require found.best.errors.size == read.schools.size
+  proved require wording.can_show_start(read.first_arrival, found.best)
+  claim result
+    == wording.brief(read.first_arrival, read.tremor.speeds, found, read.schools.size, is_checked)
+
+  speeds = read.tremor.speeds
+  var out = "{began(read, found.best)}: {place_line(speeds, found.best)}"
+  if speeds.is_range() { out.add(" ({km(found.slowest)} to {km(found.fastest)})") }
+  out.add(", score {found.best.score} ms from {read.schools.size} schools")
+  if is_checked { out.add(", checked") }
+  out.add("\n")
+  out
+}
+
 fn summary(read: Readings, grid: Grid, best: Fit) -> Text {
   claim result == wording.summary(read.first_arrival, grid, best)
 
   """
     Location  {on_map(best.point)}
     Depth     {km(best.point.depth)} km
-    Began     {time.format(read.first_arrival + Duration.from_ms(best.start))}
+    Began     {began(read, best)}
     Score     {best.score} ms of timing error in all
     Grid      east {span(grid.east)}, north {span(grid.north)}, depth {span(grid.depth)}, every {km(grid.east.step)} km
 
@@ -111,6 +127,10 @@ fn error_rows(schools: [Text], errors: [Int]) -> List<List<Text>> {
   }
 
   rows
+}
+
+fn began(read: Readings, best: Fit) -> Text {
+  time.format(read.first_arrival + Duration.from_ms(best.start))
 }
 
 fn on_map(point: Point) -> Text { "east {km(point.east)} km, north {km(point.north)} km" }

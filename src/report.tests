@@ -16,16 +16,19 @@ const alone = Location {
   fastest: 6000,
 }
 
-fn report_of(found: Location, schools: [Text] = names, speeds: Speeds = model.only(6000)) -> Text {
+fn readings_of(schools: [Text], speeds: Speeds) -> Readings {
   stations = model.felt_at([(0, 0), (1, 0), (2, 0), (3, 0), (4, 0)], place, 6000).stations
-  read = Readings {
+  Readings {
     schools,
     first_arrival: Moment.from_ms(86_400_000),
     tremor: Survey(stations, speeds) catch _ { panic("there are five places") },
   }
+}
 
+fn report_of(found: Location, schools: [Text] = names, speeds: Speeds = model.only(6000)) -> Text {
   across = Axis.covering(-30_000, 30_000, 500)
-  text(read, Grid { east: across, north: across, depth: Axis.covering(1, 10_001, 500) }, found)
+  grid = Grid { east: across, north: across, depth: Axis.covering(1, 10_001, 500) }
+  text(readings_of(schools, speeds), grid, found)
 }
 
 test "a report gives the location, the depth and each school's error" {
@@ -126,4 +129,20 @@ fn is_visible(byte: u8) -> Bool { byte is '!'..='~' }
 test "a school's name can't add lines or move the cursor" {
   shown = report_of(alone, ["Ash", "École Birch", "Cedar", "a\nb\u{1b}[2J"])
   expect shown.lines().size == 13 and not shown.has(0x1b)
+}
+
+const line_start = "1970-01-01T23:59:58.750Z: east -1.5 km, north 20 km, depth 9.001 km"
+
+test "the line gives the time, place, score and number of schools, and any check" {
+  read = readings_of(names, model.only(6000))
+  expect brief(read, alone, false) == "{line_start}, score 127 ms from 4 schools\n"
+  expect brief(read, alone, true) == "{line_start}, score 127 ms from 4 schools, checked\n"
+}
+
+test "a range adds the speeds to the line, even if they're the same" {
+  read = readings_of(names, Axis.covering(4500, 7000, 250))
+  expect brief(read, Location { ..alone, slowest: 5250, fastest: 6500 }, false)
+    == "{line_start}, speed 6 km/s (5.25 to 6.5), score 127 ms from 4 schools\n"
+  expect brief(read, alone, false)
+    == "{line_start}, speed 6 km/s (6 to 6), score 127 ms from 4 schools\n"
 }

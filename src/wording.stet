@@ -15,6 +15,26 @@ pub spec fn findings(first_arrival: Moment, grid: Grid, speeds: Speeds, found: L
     + "\n"
 }
 
+// The line that --brief prints in place of the report.
+pub spec fn brief(
+  first_arrival: Moment,
+  speeds: Speeds,
+  found: Location,
+  schools: Int,
+  is_checked: Bool,
+) -> [u8] {
+  (time.format(first_arrival + Duration.from_ms(found.best.start)) + ": ")
+    + place(speeds, found.best)
+    + for_range(speeds, " (" + km(found.slowest) + " to " + km(found.fastest) + ")")
+    + (", score " + signed_decimal(found.best.score) + " ms from " + decimal(schools) + " schools")
+    + only_if(is_checked, ", checked")
+    + "\n"
+}
+
+spec fn only_if(is_so: Bool, words: [u8]) -> [u8] {
+  if is_so { words } else { "" }
+}
+
 // With just one speed, nothing is said of it.
 spec fn for_range(speeds: Speeds, words: [u8]) -> [u8] {
   if speeds.first == speeds.last { "" } else { words }
