@@ -49,13 +49,44 @@ pub fn brief(read: Readings, found: Location, is_checked: Bool) -> Text {
   claim result
     == wording.brief(read.first_arrival, read.tremor.speeds, found, read.schools.size, is_checked)
 
+  // However short it is, it never makes a location look surer than the report does.
+  claim if found.is_doubtful or found.is_speed_doubtful { result.contains("DOUBTFUL") }
+  claim if found.rival is not none { result.contains("fits almost as well") }
+
   speeds = read.tremor.speeds
   var out = "{began(read, found.best)}: {place_line(speeds, found.best)}"
   if speeds.is_range() { out.add(" ({km(found.slowest)} to {km(found.fastest)})") }
   out.add(", score {found.best.score} ms from {read.schools.size} schools")
   if is_checked { out.add(", checked") }
-  out.add("\n")
+  out.add("{warnings(speeds, found)}\n")
   out
+}
+
+fn warnings(speeds: Speeds, found: Location) -> Text {
+  claim result == wording.warnings(speeds, found)
+
+  var out = ""
+  if found.is_doubtful {
+    out.add("; DOUBTFUL: the best fit is on the boundary of the grid")
+  }
+
+  if found.is_speed_doubtful {
+    out.add("; DOUBTFUL: the best speed is at an end of the range")
+  }
+
+  rival = found.rival else return out
+  out.add("; a location {away(rival, found.best)} km away fits almost as well")
+  out.add(in_brackets(speeds, rival))
+  farthest = found.farthest else return out
+  out.add("; the farthest is {away(farthest, found.best)} km away")
+  out.add(in_brackets(speeds, farthest))
+  out
+}
+
+fn in_brackets(speeds: Speeds, other: Fit) -> Text {
+  claim result == wording.in_brackets(speeds, other)
+
+  " ({place_line(speeds, other)}, score {other.score} ms)"
 }
 
 fn summary(read: Readings, grid: Grid, best: Fit) -> Text {

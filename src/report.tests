@@ -146,3 +146,37 @@ test "a range adds the speeds to the line, even if they're the same" {
   expect brief(read, alone, false)
     == "{line_start}, speed 6 km/s (6 to 6), score 127 ms from 4 schools\n"
 }
+
+test "the line ends with any doubt or distant location" {
+  read = readings_of(names, model.only(6000))
+  plain = "{line_start}, score 127 ms from 4 schools"
+  expect brief(read, Location { ..alone, is_doubtful: true }, false)
+    == "{plain}; DOUBTFUL: the best fit is on the boundary of the grid\n"
+
+  rival = Fit { ..best, point: Point { ..place, north: -20_000 }, score: 130 }
+  expect brief(read, Location { ..alone, rival }, false)
+    == "{plain}; a location 40 km away fits almost as well"
+      + " (east -1.5 km, north -20 km, depth 9.001 km, score 130 ms)\n"
+}
+
+test "all of the warnings follow the check, on the same line" {
+  rival = Fit { ..best, point: Point { ..place, north: -20_000 }, speed: 5250, score: 130 }
+  farthest = Fit { ..best, point: Point { ..place, north: -30_000 }, speed: 5750, score: 140 }
+  found = Location {
+    ..alone,
+    is_doubtful: true,
+    is_speed_doubtful: true,
+    rival,
+    farthest,
+    slowest: 5000,
+  }
+
+  expect brief(readings_of(names, Axis.covering(4500, 6000, 250)), found, true)
+    == "{line_start}, speed 6 km/s (5 to 6), score 127 ms from 4 schools, checked"
+      + "; DOUBTFUL: the best fit is on the boundary of the grid"
+      + "; DOUBTFUL: the best speed is at an end of the range"
+      + "; a location 40 km away fits almost as well"
+      + " (east -1.5 km, north -20 km, depth 9.001 km, speed 5.25 km/s, score 130 ms)"
+      + "; the farthest is 50 km away"
+      + " (east -1.5 km, north -30 km, depth 9.001 km, speed 5.75 km/s, score 140 ms)\n"
+}

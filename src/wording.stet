@@ -28,7 +28,32 @@ pub spec fn brief(
     + for_range(speeds, " (" + km(found.slowest) + " to " + km(found.fastest) + ")")
     + (", score " + signed_decimal(found.best.score) + " ms from " + decimal(schools) + " schools")
     + only_if(is_checked, ", checked")
+    + warnings(speeds, found)
     + "\n"
+}
+
+// The line has each of the report's doubts and distant locations, and nothing if there are none.
+pub spec fn warnings(speeds: Speeds, found: Location) -> [u8] {
+  only_if(found.is_doubtful, "; DOUBTFUL: the best fit is on the boundary of the grid")
+    + only_if(found.is_speed_doubtful, "; DOUBTFUL: the best speed is at an end of the range")
+    + brief_rival(speeds, found)
+}
+
+spec fn brief_rival(speeds: Speeds, found: Location) -> [u8] {
+  other = found.rival else return ""
+  ("; a location " + km(square_metres(found.best.point, other.point).isqrt()) + " km away")
+    + (" fits almost as well" + in_brackets(speeds, other))
+    + brief_farthest(speeds, found)
+}
+
+spec fn brief_farthest(speeds: Speeds, found: Location) -> [u8] {
+  other = found.farthest else return ""
+  ("; the farthest is " + km(square_metres(found.best.point, other.point).isqrt()) + " km away")
+    + in_brackets(speeds, other)
+}
+
+pub spec fn in_brackets(speeds: Speeds, other: Fit) -> [u8] {
+  " (" + place(speeds, other) + ", score " + signed_decimal(other.score) + " ms)"
 }
 
 spec fn only_if(is_so: Bool, words: [u8]) -> [u8] {
