@@ -32,6 +32,9 @@ data Options {
   distant: Length = 10,  // how far away another location has to be to be reported
   margin: Margin = 50,  // how much worse it may fit, for each school
   check: Bool,  // also run the old search of every point, which is slow, and compare the scores
+  // print one line in place of the report, with any warnings at its end, such as
+  // 2027-01-06T10:15:30.013Z: east 12.5 km, north -7.5 km, depth 9 km, score 437 ms from 7 schools
+  brief: Bool,
 }
   where (speed.high.units - speed.low.units) / speed_step.units < 200,
     "--speed and --speed-step must give at most 200 speeds"
@@ -173,17 +176,20 @@ fn check_score(tremor: Survey, grid: Grid, score: Int) {
 
 const agreement = "\nThe old search, which tried every point, has the same best score.\n"
 
-// The output is this location's report and nothing else, except that --check adds a line once the
-// old search has agreed.
+// The output is this location's report or line, and nothing else. With --check, it adds that the
+// old search has agreed, once it has.
 spec fn is_printed(options: Options, read: Readings, grid: Grid, found: search.Location) -> Bool {
-  any report.text(shown_read, shown_grid, shown) returned text {
-    (shown_read, shown_grid, shown) == (read, grid, found)
-      and if options.check {
-        check_score(read.tremor, grid, found.best.score) returned _
-          and io.printed() == text + agreement
-      } else {
-        io.printed() == text
-      }
+  if options.check and not (check_score(read.tremor, grid, found.best.score) returned _) {
+    false
+  } else if options.brief {
+    any report.brief(shown_read, shown, is_checked) returned line {
+      (shown_read, shown, is_checked) == (read, found, options.check) and io.printed() == line
+    }
+  } else {
+    any report.text(shown_read, shown_grid, shown) returned text {
+      (shown_read, shown_grid, shown) == (read, grid, found)
+        and if options.check { io.printed() == text + agreement } else { io.printed() == text }
+    }
   }
 }
 
@@ -213,11 +219,15 @@ fn run(options: Options) {
   read = read_input(options)
   grid = grid_for(options, read.tremor)
   found = search.locate(read.tremor, grid, options.distant.units, options.margin)
-  var output = report.text(read, grid, found)
-  if options.check {
-    check_score(read.tremor, grid, found.best.score)
-    output.add(agreement)
+  if options.check { check_score(read.tremor, grid, found.best.score) }
+
+  var output = if options.brief {
+    report.brief(read, found, options.check)
+  } else {
+    report.text(read, grid, found)
   }
+
+  if options.check and not options.brief { output.add(agreement) }
 
   io.write_stdout(output) catch e {
     fail Failure { exit: :output_lost, message: "the output is incomplete: {e}" }
