@@ -77,6 +77,19 @@ test "the report is the model's, and the score is the old search's" (seed: u64, 
   })
 }
 
+test "--brief says what the full report does, or fails as it does" (seed: u64) with scenarios {
+  asked = requests.generate(seed, each(false, true))
+  with_tool(() => {
+    full = run_command(asked.arguments, input: asked.csv)
+    ran = run_command("--brief {asked.arguments}", input: asked.csv)
+    if full.exit_code == 0 {
+      expect ran == CommandResult { stdout: requests.line_from(full.stdout) }
+    } else {
+      expect ran == full
+    }
+  })
+}
+
 test "the options choose the grid, and a fit on its boundary is doubtful" with scenarios {
   with_tool(() => {
     out = run_command("exact.csv --speed 5 --east -2:2.5 --north -3:1 --depth 1:4 --step 1").stdout

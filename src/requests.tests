@@ -254,3 +254,39 @@ fn errors_table(schools: [Text], errors: [Int]) -> Text {
   right = rows.map(row => row.1.size).max() else 0
   rows.map(((name, error)) => "{name.pad_end(left)}  {error.pad_start(right)}\n").join("")
 }
+
+// What's in the text after `opening`, up to the next `closing`.
+fn copied(text: Str, opening: Str, closing: Str) -> Str {
+  (_, some(rest)) = text.cut_text(opening) else panic("the report has these words")
+  rest.cut_text(closing).0
+}
+
+// The line for --brief, copied out of the full report as a person would.
+pub fn line_from(report: Str) -> Text {
+  (findings, some(rows)) = report.cut_text("Timing error\n") else panic("a report has a table")
+  var line = "{copied(findings, "Began     ", "\n")}: {copied(findings, "Location  ", "\n")}"
+  line.add(", depth {copied(findings, "Depth     ", "\n")}")
+  if findings.contains("\nSpeed") {
+    slowest = copied(findings, "The slowest speed that fits almost as well is ", " km/s")
+    fastest = copied(findings, "the fastest is ", " km/s")
+    line.add(", speed {copied(findings, "Speed     ", ",")} ({slowest} to {fastest})")
+  }
+
+  line.add(", score {copied(findings, "Score     ", " of")} from {rows.count("\n")} schools")
+  lines = findings.lines()
+  for i, said in lines {
+    if said.starts_with("DOUBTFUL") { line.add("; {said.cut(',').0}") }
+    if not said.ends_with(" ms:") { continue }
+
+    details = "({lines[i + 1]}, score {copied(said, "a score of ", ":")})"
+    line.add(
+      if said.starts_with("A location") {
+        "; a location {copied(said, "A location ", ",")} {details}"
+      } else {
+        "; the farthest is {copied(said, " is ", ",")} {details}"
+      }
+    )
+  }
+
+  "{line}\n"
+}

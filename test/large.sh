@@ -38,6 +38,7 @@ expect_report 'Score     0 ms' tremor.csv \
 
 schools 20000 120 20 > tremor.csv
 expect_report 'east 40 km, north -25 km' tremor.csv
+expect_report ' ms from 20000 schools' tremor.csv --brief
 
 # Trying all of these 260 million points would take many minutes.
 schools 200 800 80 > tremor.csv
@@ -51,6 +52,7 @@ expect_report 'east -446 km, north 447 km, depth 40 km' tremor.csv --margin 8640
 timeout 10 "$PROGRAM" tremor.csv --speed 5:7 > out || { echo "21 speeds failed, or took over 10 s"; exit 1; }
 expect_report 'is 6 km/s, and the fastest is 6 km/s' tremor.csv --speed 5:7
 expect_report 'Speed     6 km/s, the best of 0.1 to 20 km/s' tremor.csv --speed 0.1:20
+expect_report 'speed 6 km/s (6 to 6), score' tremor.csv --speed 0.1:20 --brief
 
 # Unless each town is bounded by itself, this takes over a minute.
 schools 200 6 80 800 > tremor.csv

@@ -36,6 +36,12 @@ expect_text out 'Score     437 ms'
 expect_exit 0 "$PROGRAM" tremor.csv --east -20:5
 expect_text out DOUBTFUL
 
+expect_exit 0 "$PROGRAM" tremor.csv --brief
+echo '2027-01-06T10:15:30.013Z: east 12.5 km, north -7.5 km, depth 9 km, score 437 ms from 7 schools' | diff - out
+
+expect_exit 0 "$PROGRAM" tremor.csv --brief --east -20:5
+expect_text out DOUBTFUL
+
 head -n 4 tremor.csv | expect_exit 1 "$PROGRAM"
 expect_text err 'too few stations'
 
@@ -43,4 +49,7 @@ expect_exit 2 "$PROGRAM" missing
 expect_text err 'no such file or folder'
 
 expect_exit 3 sh -c '"$PROGRAM" tremor.csv > /dev/full'
+expect_text err 'the output is incomplete'
+
+expect_exit 3 sh -c '"$PROGRAM" tremor.csv --brief > /dev/full'
 expect_text err 'the output is incomplete'
