@@ -53,17 +53,23 @@ pub fn brief(read: Readings, found: Location, is_checked: Bool) -> Text {
   claim if found.is_doubtful or found.is_speed_doubtful { result.contains("DOUBTFUL") }
   claim if found.rival is not none { result.contains("fits almost as well") }
 
+  // It adds just one line to a log.
+  claim result.ends_with("\n") and not result.bytes[..result.size - 1].has('\n')
+
   speeds = read.tremor.speeds
   var out = "{began(read, found.best)}: {place_line(speeds, found.best)}"
   if speeds.is_range() { out.add(" ({km(found.slowest)} to {km(found.fastest)})") }
   out.add(", score {found.best.score} ms from {read.schools.size} schools")
   if is_checked { out.add(", checked") }
-  out.add("{warnings(speeds, found)}\n")
+  out.add(warnings(speeds, found))
+  prove not out.has('\n')
+  out.add("\n")
   out
 }
 
 fn warnings(speeds: Speeds, found: Location) -> Text {
-  claim result == wording.warnings(speeds, found)
+  claim result == wording.warnings(speeds, found) and not result.has('\n')
+  claim if found.is_doubtful or found.is_speed_doubtful { result.starts_with("; DOUBTFUL") }
 
   var out = ""
   if found.is_doubtful {
@@ -84,7 +90,7 @@ fn warnings(speeds: Speeds, found: Location) -> Text {
 }
 
 fn in_brackets(speeds: Speeds, other: Fit) -> Text {
-  claim result == wording.in_brackets(speeds, other)
+  claim result == wording.in_brackets(speeds, other) and not result.has('\n')
 
   " ({place_line(speeds, other)}, score {other.score} ms)"
 }
@@ -161,13 +167,15 @@ fn error_rows(schools: [Text], errors: [Int]) -> List<List<Text>> {
 }
 
 fn began(read: Readings, best: Fit) -> Text {
+  claim not result.has('\n')
+
   time.format(read.first_arrival + Duration.from_ms(best.start))
 }
 
 fn on_map(point: Point) -> Text { "east {km(point.east)} km, north {km(point.north)} km" }
 
 fn place_line(speeds: Speeds, other: Fit) -> Text {
-  claim result == wording.place(speeds, other)
+  claim result == wording.place(speeds, other) and not result.has('\n')
 
   place = "{on_map(other.point)}, depth {km(other.point.depth)} km"
   if speeds.is_range() { "{place}, speed {km(other.speed)} km/s" } else { place }
@@ -179,7 +187,7 @@ fn span(axis: Axis) -> Text { "{km(axis.first)} to {km(axis.last)} km" }
 
 // `without_trailing_zeros` would be shorter, but nothing can be proved of it.
 fn km(metres: Int) -> Text {
-  claim result == wording.km(metres)
+  claim result == wording.km(metres) and not result.has('\n')
 
   var fraction = metres.abs() % 1000, places = 3
   if fraction % 10 == 0 { (fraction, places) = (fraction / 10, 2) }
