@@ -59,6 +59,22 @@ A wrong speed can mislead without warning. The quake in examples/slow_waves.csv 
 
 A best speed that's the first or last of the range is marked `DOUBTFUL`, as it is with `--speed 5.5:7`. A distant location may fit at quite a different speed, so its line ends with its own.
 
+### One line, for a message or a log
+`--brief` prints one line in place of the report. It has the time when the quake began, the best fit and the number of schools, which counts every row.
+
+    $ out/quake examples/tremor.csv --brief
+    2027-01-06T10:15:30.013Z: east 12.5 km, north -7.5 km, depth 9 km, score 437 ms from 7 schools
+
+A range adds the best speed, and in brackets the slowest and fastest that fit almost as well. `--check` adds `, checked` if the old search agrees.
+
+    $ out/quake examples/slow_waves.csv --brief --speed 5:7 --check
+    2027-01-06T10:15:29.597Z: east 12 km, north -8 km, depth 14 km, speed 5.1 km/s (5 to 5.9), score 54 ms from 8 schools, checked
+
+If the report would have a doubt or a distant location, the line ends with those too, each after a semicolon.
+
+    $ out/quake examples/tremor.csv --brief --east -20:5
+    2027-01-06T10:15:29.881Z: east 5 km, north -10 km, depth 14 km, score 4155 ms from 7 schools; DOUBTFUL: the best fit is on the boundary of the grid; a location 10.012 km away fits almost as well (east 5 km, north -9.5 km, depth 4 km, score 4282 ms); the farthest is 14.08 km away (east 5 km, north -11.5 km, depth 0 km, score 4375 ms)
+
 ### Options
 | Option | Default | Meaning |
 |-|-|-|
@@ -70,11 +86,12 @@ A best speed that's the first or last of the range is marked `DOUBTFUL`, as it i
 | `--distant KM` | 10 | How far away another location has to be to be reported |
 | `--margin MS` | 50 | How much worse it may fit, for each school |
 | `--check` | | Also run the old search at each speed, and compare its lowest score |
+| `--brief` | | Print one line in place of the report |
 
-It exits with 0 for a location, even a doubtful one, 1 for too few stations, 2 for bad input or options, 3 if the report couldn't be written, and 4 if `--check` finds a different score.
+It exits with 0 for a location, even a doubtful one, 1 for too few stations, 2 for bad input or options, 3 if the output couldn't be written, and 4 if `--check` finds a different score.
 
 ### How long it takes
-These times are with the default grid and margin, and are for the whole report.
+These times are with the default grid and margin, and are for the whole report. `--brief` makes the same searches.
 
 | Stations | Points | One speed | `--speed 5:7` |
 |-|-|-|-|
@@ -94,7 +111,7 @@ These hold for any input and options, in a run that finishes.
 
 **What's searched**
 - The stations are the rows of the file that was named, or of standard input: all of them, in order, each with its own name, place and time. The proof starts from the rows that the CSV library returns.
-- Rows that can be read are accepted, unless their arrivals are more than a day apart or they're in fewer than four places, or five with a range of speeds. Then no report is printed, and the exit code isn't 0.
+- Rows that can be read are accepted, unless their arrivals are more than a day apart or they're in fewer than four places, or five with a range of speeds. Then no report or line is printed, and the exit code isn't 0.
 - The grid has every step from LOW that doesn't pass HIGH, and no other point. Without `--east` or `--north`, LOW and HIGH are the nearest whole kilometres that are 50 km past all the schools, or else the map's edge.
 - The speeds are every step from their LOW that doesn't pass their HIGH, and no other. The distance and the margin are the chosen ones too. The proof starts from the options once they've been parsed.
 
@@ -114,7 +131,8 @@ These hold for any input and options, in a run that finishes.
 - With a range, it also has the best speed, the range, each distant location's speed, and the slowest and fastest. With one speed, it has none of those.
 - The start time is in the years 0 to 9999, so it can be written as a date.
 - Each school has one row in the table, with its own name and its own error. The proof stops where libraries line up those rows, and write the start time as a date.
-- The output is that report and nothing else. With `--check`, it's only printed if the old search ran at each speed, with the same stations and grid, and its lowest score was the same, and a last line says so.
+- The `--brief` line has the start time, location and score as they were found, written as the report writes them, and the number of rows. With a range, it also has the best, slowest and fastest speeds. It has each doubt and each distant location just when the report would, and its only line break is at its end.
+- The output is that report, or with `--brief` that line, and nothing else. With `--check`, it's only printed if the old search ran at each speed, with the same stations and grid, and its lowest score was the same. Just then, the report's last line says so, or the line says `checked`.
 
 **Checked on every call:** each travel time that this search gets from C is the distance over the speed, rounded down. The proofs rest on that check, and the C code runs in a sandbox. Overflow is also checked as the program runs, and is proved not to happen in a block's bound.
 
@@ -122,14 +140,15 @@ These hold for any input and options, in a run that finishes.
 - That the old C search finds the least score too, and so agrees with this one.
 - That a run finishes without a panic, how much ground it discards, and how quickly.
 - That the travel times come from the old predictor.
+- That runs with and without `--brief` choose the same point when several tie. Both are proved to call the search with what was asked for.
 - Turning CSV into rows and the command line into options, including their limits and defaults.
 - The table's layout, the date's text, the wording of errors, and which exit code each has.
 
-The tests send made-up files and options through the whole command, and compare every byte of its report with a plain model's, and its score with the old search's. Those have up to 60 schools, 2,000 points and six speeds, anywhere on the map. The scripts in test/ compare the built program with the old search on 80 quakes of up to 100 schools and 250,000 points, 20 of them with a range of speeds, and on a few with millions of points. slow/many_rows.sh, which is run by hand, gives it 10 million rows.
+The tests send made-up files and options through the whole command, and compare every byte of its report with a plain model's, its score with the old search's, and its `--brief` line with one that's copied out of the report. Those have up to 60 schools, 2,000 points and six speeds, anywhere on the map. The scripts in test/ compare the built program with the old search on 80 quakes of up to 100 schools and 250,000 points, 20 of them with a range of speeds, and on a few with millions of points. slow/many_rows.sh, which is run by hand, gives it 10 million rows.
 
 ## The code
 - legacy/ is the old C module, and src/old_module.stet calls it.
 - src/search.stet has the search and its claims, src/bound.stet bounds a block, and src/fit.stet scores a point.
-- src/geometry.stet says what the claims mean by a distance and a grid's points, and src/wording.stet what a report has to say. The code has its own versions, which are proved to agree, so a change to the report's words goes in both.
+- src/geometry.stet says what the claims mean by a distance and a grid's points, and src/wording.stet what a report or a line has to say. The code has its own versions, which are proved to agree, so a change to the report's words goes in both.
 - src/model.tests and src/requests.tests have the plain model and the made-up quakes.
 - NOTES.md has the rules that the spec doesn't give.
