@@ -107,32 +107,33 @@ With 200 speeds, the schools across 800 km take up to 2 s, and the two towns abo
 The score is always exact, and blocks that tie to within a few milliseconds can't be discarded. So if all the stations are within a few hundred metres, it can be slower than the old search. A fine step can then be very slow. That starts at about 100 m for such stations, and at 10 m for schools across a town. Clocks that are seconds out make more ties too: with those, the two towns take about 10 s, or a minute with `--speed 5:7`.
 
 ## What's proved
-These hold for any input and options, in a run that finishes.
+These hold for any input and options, in a run that finishes. They're about the grid's points and the chosen speeds, on flat ground. A place between those points or outside the grid may fit better without your being told, and a wrong speed or clock can put the best fit far from the real quake.
 
 **What's searched**
 - The stations are the rows of the file that was named, or of standard input: all of them, in order, each with its own name, place and time. The proof starts from the rows that the CSV library returns.
-- Rows that can be read are accepted, unless their arrivals are more than a day apart or they're in fewer than four places, or five with a range of speeds. Then no report or line is printed, and the exit code isn't 0.
+- Rows that can be read are accepted, unless their arrivals are more than a day apart or they're in fewer than four places, or five with a range of speeds. When rows are refused, no report or line is printed, and the exit code isn't 0.
 - The grid has every step from LOW that doesn't pass HIGH, and no other point. Without `--east` or `--north`, LOW and HIGH are the nearest whole kilometres that are 50 km past all the schools, or else the map's edge.
-- The speeds are every step from their LOW that doesn't pass their HIGH, and no other. The distance and the margin are the chosen ones too. The proof starts from the options once they've been parsed.
+- The speeds are every step from their LOW that doesn't pass their HIGH, and no other. The search also uses the `--distant` and `--margin` that were chosen. The proof starts from the options once they've been parsed.
 
 **What's found**
-- The best fit is a point of the grid at one of the speeds. No point has a lower score at any of them, whenever the quake began.
-- Each station's error is the true one for that location, speed and start time, and the score is their sum, ignoring signs.
-- The fit is doubtful just when it's on the boundary. A fit that isn't doubtful scores less than every point on the boundary, at every speed.
-- Its speed is doubtful just when it's the first or last of a range. A fit with neither doubt also scores less than every point at those two speeds.
+- The best fit is a point of the grid at one of the speeds. No other point, speed or start time gives a lower score.
+- Each station's error is its arrival time less the time predicted from that location, speed and start time. The score is the sum of those errors, ignoring signs.
+- The fit is doubtful if it's on the boundary, and only then. Otherwise it scores less than every point on the boundary, at every speed.
+- Its speed is doubtful if it's the first or last of a range, and only then. A fit with neither doubt also scores less than every point at those two speeds.
 - Ties go to the boundary, then to the first or last speed, and then to the slower speed.
-- A distant location is found just when one fits within the margin at any of the speeds, and it's the best of those.
-- When there is one, no point of the grid that fits within the margin at any of the speeds is farther from the best fit than the farthest location that's named. A second is named only if it's farther than the first, and no point that's as far has a lower score.
-- Each of those locations is a point of the grid, fits within the margin and has its own true score, which is its lowest at any of the speeds. Its speed is the slowest that gives that score.
-- Some point fits within the margin at the slowest speed that's named, and some point at the fastest. None does at any speed of the range that's outside those two.
+- If any distant point fits almost as well, at any of the speeds, the best such point is named. Otherwise none is. "Almost as well" means a score that's worse by at most `--margin` for each school.
+- If a point that fits almost as well is farther from the best fit than that one, the farthest such point is named too. Of those that are equally far, it has the lowest score.
+- Each of those two is a point of the grid, and fits almost as well. Its score is its lowest at any of the speeds, and its speed is the slowest that gives that score.
+- The slowest and fastest speeds that are named each have a point that fits almost as well. No slower or faster speed of the range has one.
 
 **What's printed**
-- The report has the location, score and grid as they were found, with no coordinate rounded. It has each DOUBTFUL line just when there's that doubt, and a distant location's place, distance and score just when one was found. Below that it has the same for the farthest, or the line that says that none is farther.
+- The report has the location, score and grid as they were found, with no coordinate rounded. It has a DOUBTFUL line for each doubt, and none without one. If a distant location was found, it has its place, distance and score, and then the same for the farthest, or a line to say that none is farther.
 - With a range, it also has the best speed, the range, each distant location's speed, and the slowest and fastest. With one speed, it has none of those.
 - The start time is in the years 0 to 9999, so it can be written as a date.
 - Each school has one row in the table, with its own name and its own error. The proof stops where libraries line up those rows, and write the start time as a date.
-- The `--brief` line has the start time, location and score as they were found, written as the report writes them, and the number of rows. With a range, it also has the best, slowest and fastest speeds. It has each doubt and each distant location just when the report would, and its only line break is at its end.
-- The output is that report, or with `--brief` that line, and nothing else. With `--check`, it's only printed if the old search ran at each speed, with the same stations and grid, and its lowest score was the same. Just then, the report's last line says so, or the line says `checked`.
+- The `--brief` line has the start time, location and score as they were found, written as the report writes them, and the number of rows. With a range, it also has the best, slowest and fastest speeds. It has the same doubts and distant locations as the report, and its only line break is at its end.
+- The output is that report, or with `--brief` that line, and nothing else.
+- With `--check`, nothing is printed unless the old search ran at each speed, with the same stations and grid, and its lowest score was the same. The output says that it was checked in that case, and in no other. The proof stops where the stations and grid are handed to C.
 
 **Checked on every call:** each travel time that this search gets from C is the distance over the speed, rounded down. The proofs rest on that check, and the C code runs in a sandbox. Overflow is also checked as the program runs, and is proved not to happen in a block's bound.
 
