@@ -773,3 +773,66 @@ test "damaged input gets a report or a message" (position: u16, new_byte: u8?) w
     expect (ran.exit_code == 0) == ran.stderr.is_empty()
   })
 }
+
+fn seven_schools() -> Text { example.utf8_lossy() }
+
+fn two_tremors(first: Str, later: Str) -> Text {
+  "the arrival at {later} is more than 10 seconds after the one at {first}, in the same place, "
+    + "so the file may hold two tremors or a wrong clock"
+}
+
+test "a file with an aftershock's rows added is refused" with scenarios {
+  aftershock = seven_schools().trim_prefix(header).replace("T10:15", "T10:25")
+  with_tool(() => {
+    message = two_tremors("Ashford Primary", "Ashford Primary")
+    expect_failure(each(coarse, ""), seven_schools() + aftershock, 2, message)
+  })
+}
+
+test "any two rows at a place are compared, and before the places are counted" with scenarios {
+  input = """
+    school,east_km,north_km,arrival
+    Hall,0,0,2027-01-06T10:15:38.000Z
+    Birchwood High,31.2,4.5,2027-01-06T10:15:34.022Z
+    Lab,0.000,0,2027-01-06T10:15:42.869Z
+    Cedar Lane,-6.8,27.9,2027-01-06T10:15:36.896Z
+    Library,0,0.0,2027-01-06T10:15:32.868Z
+    """
+  with_tool(() => expect_failure("--brief", input, 2, two_tremors("Library", "Lab")))
+}
+
+test "exactly 10 seconds at one place is accepted, and so is a lone wrong clock" with scenarios {
+  input = """
+    school,east_km,north_km,arrival,note
+    Ashford Primary,0,0,2027-01-06T10:15:32.868Z,"felt, ""strongly\"""
+    Birchwood High,31.2,4.5,2027-01-06 11:15:34.022 +01:00,
+    Cedar Lane,-6.8,27.9,2027-01-06T10:15:36.896Z,
+    Dale Academy,-21.4,-12.6,2027-01-06T10:15:35.913Z,
+    Elm Street,9.7,-33.1,2027-01-06T10:15:34.530Z,
+    Fernhill,16.5,-10.2,2027-01-06T10:15:31.740Z,
+    Glen Road,28.4,-24,2027-01-06T11:15:34.476Z,
+    Ashford Annex,0,0,2027-01-06T10:15:42.868Z,
+    """
+  with_tool(() => {
+    expect_report(coarse, input, """
+      Location  east 12 km, north -8 km
+      Depth     8 km
+      Began     2027-01-06T10:15:30.138Z
+      Score     3610624 ms of timing error in all
+      Grid      east -10 to 30 km, north -20 to 20 km, depth 0 to 30 km, every 2 km
+
+      No distant point of the grid fits almost as well.
+
+      School           Timing error
+      Ashford Primary        -18 ms
+      Birchwood High        -160 ms
+      Cedar Lane            -126 ms
+      Dale Academy             0 ms
+      Elm Street             -15 ms
+      Fernhill               +29 ms
+      Glen Road         +3600294 ms
+      Ashford Annex        +9982 ms
+
+      """)
+  })
+}
