@@ -65,6 +65,15 @@ pub fn parse(text: Str, speeds: Speeds) -> Readings {
   claim if succeeds { rows_of(text) returns rows and result.are_from(rows) }
   claim if succeeds { result.tremor.speeds == speeds }
 
+  // No place that's searched felt the tremor at two times that are over 10 seconds apart.
+  claim if succeeds {
+    every early in result.tremor.stations {
+      every late in result.tremor.stations {
+        if early.place == late.place { late.arrival - early.arrival <= 10_000 }
+      }
+    }
+  }
+
   // Rows that can be read are only refused for these two reasons.
   claim if rows_of(text) returns rows {
     if not are_within_a_day(rows) {
