@@ -1,7 +1,7 @@
 // These tests run the real main on a simulated machine.
 import server/scenarios { CommandResult, run_command }
 import ./model
-import ./requests
+import ./requests { two_tremors }
 
 const example: [u8] = embed "../examples/tremor.csv"
 const header = "school,east_km,north_km,arrival\n"
@@ -63,7 +63,10 @@ test "the report is the model's, and the score is the old search's" (seed: u64, 
 
     places = Set.of(asked.stations.map(station => station.place)).size
     needed = if is_range { 5 } else { 4 }
-    if places < needed {
+    errors = asked.two_tremors()
+    if not errors.is_empty() {
+      expect ran.exit_code == 2 and ran.stdout == "" and errors.has(ran.stderr)
+    } else if places < needed {
       refusal = "quake: too few stations: {places} of the {needed} different places needed\n"
       expect ran == CommandResult { exit_code: 1, stderr: refusal }
     } else {
@@ -775,11 +778,6 @@ test "damaged input gets a report or a message" (position: u16, new_byte: u8?) w
 }
 
 fn seven_schools() -> Text { example.utf8_lossy() }
-
-fn two_tremors(first: Str, later: Str) -> Text {
-  "the arrival at {later} is more than 10 seconds after the one at {first}, in the same place, "
-    + "so the file may hold two tremors or a wrong clock"
-}
 
 test "a file with an aftershock's rows added is refused" with scenarios {
   aftershock = seven_schools().trim_prefix(header).replace("T10:15", "T10:25")

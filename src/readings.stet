@@ -28,6 +28,11 @@ pub data Readings { schools: List<Text>, first_arrival: Moment, tremor: Survey }
 // Either school may have the wrong date.
 pub data TooFarApart { first: Text, later: Text }
 
+// These schools are in the same place, and their arrivals are too far apart to be one tremor's.
+pub data TwoTremors { first: Text, later: Text }
+
+pub const max_seconds_at_a_place = 10
+
 // Which rows a text has. This is the CSV library's work, and the proofs take it on trust.
 pub fn rows_of(text: Str) -> List<Row> {
   // The other claims start from these rows, so none may be dropped, changed or refused here.
@@ -61,6 +66,47 @@ pub spec fn are_within_a_day(rows: [Row]) -> Bool {
   }
 }
 
+spec fn are_two_tremors(early: Row, late: Row) -> Bool {
+  early.place() == late.place() and late.arrival.ms() - early.arrival.ms() > 10_000
+}
+
+spec fn has_two_tremors(rows: [Row]) -> Bool {
+  any early in rows {
+    any late in rows { are_two_tremors(early, late) }
+  }
+}
+
+fn check_one_tremor(rows: [Row]) {
+  claim fails == has_two_tremors(rows)
+  claim if fails TwoTremors(named) {
+    any early in rows {
+      any late in rows {
+        are_two_tremors(early, late) and named.first == early.school and named.later == late.school
+      }
+    }
+  }
+
+  // Which row is the earliest at each place.
+  var earliest = Map<(Km, Km), Size>()
+  for at, row in rows {
+    invariant every place, i in earliest { i < at and place == (rows[i].east_km, rows[i].north_km) }
+    invariant every i in 0..at {
+      earliest.get((rows[i].east_km, rows[i].north_km)) is some(first)
+        and rows[first].arrival.ms() <= rows[i].arrival.ms()
+    }
+
+    edit first = earliest.get_or_insert((row.east_km, row.north_km), at)
+    if row.arrival.ms() < rows[first].arrival.ms() { first = at }
+  }
+
+  for row in rows {
+    at = earliest.get((row.east_km, row.north_km)) else panic("every place was added")
+    if row.arrival.ms() - rows[at].arrival.ms() > max_seconds_at_a_place * 1000 {
+      fail TwoTremors { first: rows[at].school, later: row.school }
+    }
+  }
+}
+
 pub fn parse(text: Str, speeds: Speeds) -> Readings {
   claim if succeeds { rows_of(text) returns rows and result.are_from(rows) }
   claim if succeeds { result.tremor.speeds == speeds }
@@ -74,9 +120,11 @@ pub fn parse(text: Str, speeds: Speeds) -> Readings {
     }
   }
 
-  // Rows that can be read are only refused for these two reasons.
+  // Rows that can be read are only refused for these three reasons.
   claim if rows_of(text) returns rows {
-    if not are_within_a_day(rows) {
+    if has_two_tremors(rows) {
+      fails TwoTremors
+    } else if not are_within_a_day(rows) {
       fails TooFarApart
     } else if place_count(rows) < survey.least_places(speeds) {
       fails survey.TooFewStations
@@ -88,6 +136,7 @@ pub fn parse(text: Str, speeds: Speeds) -> Readings {
   }
 
   rows = rows_of(text)
+  check_one_tremor(rows)
   first = rows.min_by(row => row.arrival) else fail survey.TooFewStations { places: 0 }
   first_ms = first.arrival.ms()
 

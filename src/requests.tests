@@ -126,6 +126,25 @@ pub fn generate(seed: u64, is_range: Bool) -> Request {
   }
 }
 
+// The errors that may refuse the request, one for each two rows at a place that are too far apart.
+pub fn Request.two_tremors(self) -> List<Text> {
+  var errors = List<Text>()
+  for i, early in @stations {
+    for j, late in @stations {
+      if early.place == late.place and late.arrival - early.arrival > 10_000 {
+        errors.push("quake: {two_tremors(@schools[i], @schools[j])}\n")
+      }
+    }
+  }
+
+  errors
+}
+
+pub fn two_tremors(first: Str, later: Str) -> Text {
+  "the arrival at {later} is more than 10 seconds after the one at {first}, in the same place, "
+    + "so the file may hold two tremors or a wrong clock"
+}
+
 fn point_count(spans: [(Int, Int)], step: Int) -> i128 {
   var count: i128 = 1
   for (low, high) in spans { count *= (high - low) / step + 1 }
