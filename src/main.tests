@@ -834,3 +834,15 @@ test "exactly 10 seconds at one place is accepted, and so is a lone wrong clock"
       """)
   })
 }
+
+fn with_notes(notes: [Str]) -> Text {
+  var sheet = ""
+  for i, line in seven_schools().lines() { sheet.add("{line},{notes[i]}\n") }
+  sheet
+}
+
+test "ditto marks in a column of notes are refused" with scenarios {
+  input = with_notes(["note", "felt", `"`, `"`, `"`, `"`, `"`, `"`])
+  message = "a quote (\") opens a cell that runs over more than one line, on line 3"
+  with_tool(() => expect_failure(each("", "--brief"), input, 2, message))
+}
