@@ -33,11 +33,25 @@ pub data TwoTremors { first: Text, later: Text }
 
 pub const max_seconds_at_a_place = 10
 
+// The cells of the header and of each row, by the CSV library's definition.
+spec fn cells_in(text: [u8]) -> List<List<List<u8>>> {
+  csv.table_of(csv.without_bom(text, true), ',')
+}
+
+spec fn has_cell_over_lines(table: [List<List<u8>>]) -> Bool {
+  any cells in table {
+    any cell in cells { cell.has('\n') or cell.has('\r') }
+  }
+}
+
 // Which rows a text has. This is the CSV library's work, and the proofs take it on trust.
 pub fn rows_of(text: Str) -> List<Row> {
   // The other claims start from these rows, so none may be dropped, changed or refused here.
   claim before csv.decode<Row>(given, _, _) { given == text }
   claim if succeeds { csv.decode<Row> returned (result) } else { csv.decode<Row> failed _ }
+
+  // No cell has swallowed a line.
+  claim if succeeds { not has_cell_over_lines(cells_in(text)) }
 
   csv.decode<Row>(text, ',', csv.RecordOptions { trim_cells: true })
 }

@@ -128,3 +128,41 @@ test "a school's name doesn't make a place, and nor does being a metre away" {
   place = each("0.001,0", "0,0.001")
   expect with_row("Ash,{place},2027-01-06T00:10:00Z").schools.size == 4
 }
+
+// What may be typed in a cell, and whether it's a whole cell by itself.
+table Typed | text: Str           | is_whole: Bool {
+  empty     | ""                  | true
+  word      | "felt"              | true
+  quoted    | `"felt, ""a lot"""` | true
+  ditto     | `"`                 | false
+  opened    | `"felt`             | false
+  closed    | `felt"`             | false
+}
+
+// The header and each row have a name and a note, in the first column or the last.
+test "every line of a sheet is a row, or the sheet is refused" (
+  lines: [(Typed, Typed); 4],
+  is_note_first: Bool,
+) {
+  ending = each("\n", "\r\n")
+  var sheet = "", typed = List<Typed>()
+  for i, (name, note) in lines {
+    rest = if i == 0 {
+      "school,east_km,north_km,arrival"
+    } else {
+      "{name.text},{i},0,2027-01-06T00:00Z"
+    }
+
+    sheet.add(
+      if is_note_first { "{note.text},{rest}{ending}" } else { "{rest},{note.text}{ending}" }
+    )
+    typed.extend(if i == 0 { [note, note] } else { [name, note] })
+  }
+
+  rows = rows_of(sheet) catch _ {
+    expect typed.any(cell => not cell.is_whole)
+    return
+  }
+
+  expect rows.map(row => row.east_km.units) == [1000, 2000, 3000]
+}
