@@ -16,7 +16,7 @@
 10. No speed that fits almost as well lies outside the slowest and fastest that I'm told of, and both of those really do fit.
 11. The `--brief` line's time, place, depth, speeds and score are the ones that the full report gives for the same input and options.
 12. Without `--brief`, the report is exactly what it was before there was such an option.
-13. I never get a location from a file in which one place has arrivals more than 10 seconds apart.
+13. I never get a location from a file in which a row was swallowed by a quoted cell, or one place has arrivals more than 10 seconds apart.
 
 ## Other rules
 - legacy/ is the schools' old module.
@@ -38,6 +38,7 @@
 - Arrivals that are more than a day apart are refused, since they can't be the same tremor.
 - Two rows are at the same place if their coordinates are equal, whatever their names. Their arrivals may be exactly 10 seconds apart, once any part of a millisecond is dropped. If they're further apart, that refusal comes before those for a day's gap and for too few stations.
 - Every row needs an arrival time. Other columns are ignored, but two with the same name are refused. An empty line is skipped, and so is a full row of empty cells below the header. A line of only spaces is refused.
+- A cell runs over more than one line if it holds an LF or a CR, even a lone CR. That's refused before any row is read. A quote that's never closed has an error of its own, with the line where it opens.
 - Leap seconds aren't counted, so 23:59:60 is read as the second after it.
 - Two rows may share a name or a place. Both count in the score, but one place counts once toward the four or five.
 - The grid starts at LOW, and ends at the last step that doesn't pass HIGH. That last point is its boundary. If an axis has only one or two points, as with a fixed depth, every fit is doubtful.

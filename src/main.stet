@@ -115,6 +115,10 @@ fn read_input(options: Options) -> Readings {
         exit: :bad_input,
         message: "the arrival at {apart.later} is more than a day after the one at {apart.first}",
       }
+      readings.CellOverLines(cell) => Failure {
+        exit: :bad_input,
+        message: "a quote (\") opens a cell that runs over more than one line, on line {cell.line}",
+      }
       csv.ParseError(problem) => Failure { exit: :bad_input, message: "{problem}" }
       csv.RecordError(problem) => Failure { exit: :bad_input, message: "{problem}" }
     }

@@ -695,7 +695,11 @@ test "the output stays in proportion to the input" (letter: Char, repeats: Repea
   with_tool(() => {
     ran = run_command("--step 200", input: input)
     expect ran.stdout.size + ran.stderr.size <= 50 * input.size
-    if repeats <= 500 { expect ran.exit_code == 0 }
+    if name.has('\n') or name.has('\r') {
+      expect ran.exit_code == 2 and ran.stderr.contains("more than one line, on line 7")
+    } else if repeats <= 500 {
+      expect ran.exit_code == 0
+    }
   })
 }
 

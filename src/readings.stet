@@ -1,5 +1,6 @@
 // Reads the file in which the schools pool their arrival times.
 import csv
+import system { no_limit }
 import ./ground { Point, Speeds }
 import ./survey { Arrival, Station, Survey }
 
@@ -44,15 +45,50 @@ spec fn has_cell_over_lines(table: [List<List<u8>>]) -> Bool {
   }
 }
 
+spec fn is_csv(text: [u8]) -> Bool { csv.is_table(text, ',', no_limit) }
+
+// `line` is where the cell starts.
+pub data CellOverLines { line: Int }
+
+// CSV takes everything from one quote to the next for a cell, even if that's other schools' rows.
+fn check_cells(text: Str) {
+  claim if is_csv(csv.without_bom(text, true)) { fails == has_cell_over_lines(cells_in(text)) }
+
+  var reader = csv.reader(text, ',')
+  loop {
+    invariant reader.names.size == 0 and reader.separator_byte() == ',' and not reader.is_exact()
+    invariant not reader.has_failed() and reader.max_cells == no_limit
+    invariant if is_csv(csv.without_bom(text, true)) { is_csv(reader.remaining()) }
+    invariant has_cell_over_lines(cells_in(text))
+      == has_cell_over_lines(csv.table_of(reader.remaining(), ','))
+
+    // A row only goes on to a later line inside a cell. Any other fault is left to `csv.decode`.
+    has_row = reader.next() catch e {
+      if e.line > reader.line { fail CellOverLines { line: reader.line } }
+      return
+    }
+
+    if not has_row { return }
+    if reader.row.any(cell => cell.has('\n') or cell.has('\r')) {
+      fail CellOverLines { line: reader.line }
+    }
+  }
+}
+
 // Which rows a text has. This is the CSV library's work, and the proofs take it on trust.
 pub fn rows_of(text: Str) -> List<Row> {
   // The other claims start from these rows, so none may be dropped, changed or refused here.
   claim before csv.decode<Row>(given, _, _) { given == text }
-  claim if succeeds { csv.decode<Row> returned (result) } else { csv.decode<Row> failed _ }
+  claim if succeeds {
+    csv.decode<Row> returned (result)
+  } else {
+    csv.decode<Row> failed _ or check_cells(text) failed _
+  }
 
   // No cell has swallowed a line.
   claim if succeeds { not has_cell_over_lines(cells_in(text)) }
 
+  check_cells(text)
   csv.decode<Row>(text, ',', csv.RecordOptions { trim_cells: true })
 }
 
@@ -146,7 +182,7 @@ pub fn parse(text: Str, speeds: Speeds) -> Readings {
       succeeds
     }
   } else {
-    fails csv.ParseError or fails csv.RecordError
+    fails CellOverLines or fails csv.ParseError or fails csv.RecordError
   }
 
   rows = rows_of(text)

@@ -166,3 +166,39 @@ test "every line of a sheet is a row, or the sheet is refused" (
 
   expect rows.map(row => row.east_km.units) == [1000, 2000, 3000]
 }
+
+test "a cell over two lines is refused with its first, wherever it is and however lines end" {
+  ending = each("\n", "\r\n")
+  inside = each("\n", "\r\n", "\r")
+  sheet = [
+    ["school", "east_km", "north_km", "arrival", "note"],
+    ["Ash", "0", "0", "2027-01-06T00:00Z", "felt"],
+    ["", "", "", "", ""],
+  ]
+  row = each(0..3)
+  column = each(0..5)
+  var text = "\u{feff}"
+  for i, cells in sheet {
+    for j, cell in cells {
+      text.add(if (i, j) == (row, column) { "\"{cell}{inside}\"" } else { "\"{cell}\"" })
+      text.add(if j < 4 { "," } else { ending.repeat(2) })
+    }
+  }
+
+  expect rows_of(text) fails CellOverLines { line: 1 + 2 * row }
+}
+
+test "a ditto mark's line is given, even if the quote that ends its cell is misplaced" {
+  header = "school,east_km,north_km,arrival,note"
+  row = "Ash,0,0,2027-01-06T00:00Z"
+  expect rows_of("{header}\n{row},\"\n{row},\n{row},\"felt\"\n") fails CellOverLines { line: 2 }
+  expect rows_of("{header}\n{row},\"\n{row},\n") fails csv.ParseError {
+    line: 2,
+    kind: :unclosed_quote,
+  }
+
+  expect rows_of("{header}\n{row},5\" tall\n{row},\"\n") fails csv.ParseError {
+    line: 2,
+    kind: :bare_quote,
+  }
+}
