@@ -850,3 +850,41 @@ test "ditto marks in a column of notes are refused" with scenarios {
   message = "a quote (\") opens a cell that runs over more than one line, on line 3"
   with_tool(() => expect_failure(each("", "--brief"), input, 2, message))
 }
+
+// The quake is at east -17, north 7 and 10 km deep, but A's clock is 5 seconds late.
+test "four places get a caution, since they can't show up a bad clock" with scenarios {
+  input = """
+    school,east_km,north_km,arrival
+    A,-33,7,2027-01-06T10:15:38.144Z
+    B,-8,33,2027-01-06T10:15:34.879Z
+    C,9,2,2027-01-06T10:15:34.716Z
+    D,35,-17,2027-01-06T10:15:39.689Z
+    """
+  arguments = "--east -25:15 --north 0:35 --depth 0:20"
+  with_tool(() => {
+    expect_report(arguments, input, """
+      Location  east 3.5 km, north 18.5 km
+      Depth     2.5 km
+      Began     2027-01-06T10:15:31.768Z
+      Score     36 ms of timing error in all
+      Grid      east -25 to 15 km, north 0 to 35 km, depth 0 to 20 km, every 0.5 km
+
+      CAUTION: only 4 places, so one wrong clock can move the best fit and leave its score low.
+
+      No distant point of the grid fits almost as well.
+
+      School  Timing error
+      A             -15 ms
+      B              -1 ms
+      C             +20 ms
+      D               0 ms
+
+      """)
+    expect_report(
+      "--brief {arguments}",
+      "{input}\nAnnex,35,-17,2027-01-06T10:15:39.689Z",
+      "2027-01-06T10:15:31.768Z: east 3.5 km, north 18.5 km, depth 2.5 km, score 36 ms from 5 schools"
+        + "; CAUTION: only 4 places\n",
+    )
+  })
+}
