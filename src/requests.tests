@@ -211,6 +211,12 @@ pub fn Request.expected_report(self, shown: Str) -> Text {
     doubts.add("so the true one may lie outside it.\n")
   }
 
+  places = Set.of(@stations.map(station => station.place)).size
+  if places == (if is_range { 5 } else { 4 }) {
+    doubts.add("CAUTION: only {places} places, ")
+    doubts.add("so one wrong clock can move the best fit and leave its score low.\n")
+  }
+
   out.add(if doubts == "" { "\n" } else { "\n{doubts}\n" })
 
   rivals = scored.filter(
@@ -294,7 +300,10 @@ pub fn line_from(report: Str) -> Text {
   line.add(", score {copied(findings, "Score     ", " of")} from {rows.count("\n")} schools")
   lines = findings.lines()
   for i, said in lines {
-    if said.starts_with("DOUBTFUL") { line.add("; {said.cut(',').0}") }
+    if said.starts_with("DOUBTFUL") or said.starts_with("CAUTION") {
+      line.add("; {said.cut(',').0}")
+    }
+
     if not said.ends_with(" ms:") { continue }
 
     details = "({lines[i + 1]}, score {copied(said, "a score of ", ":")})"
