@@ -1,8 +1,5 @@
 # Notes
 
-## Open question
-- Should `--brief` warn of a doubtful fit or a distant location? Its ticket mentions neither, but SPEC.md and rules 4, 5 and 8 say that I'm always told. So on just those runs, the warnings follow the ticket's line, on the same line. To leave them out, those rules would have to change.
-
 ## Rules that must always hold
 1. The best score is the lowest that the old search finds on the same grid at any of the speeds that I asked for. No ground is thrown away that could have fitted better.
 2. The location is a point of the grid. The timing errors shown are those of the point and speed shown, and the score shown is their sum.
@@ -15,13 +12,15 @@
 9. That one is a point of the grid, it really does fit almost as well, and the distance and score shown are its own.
 10. No speed that fits almost as well lies outside the slowest and fastest that I'm told of, and both of those really do fit.
 11. The `--brief` line's time, place, depth, speeds and score are the ones that the full report gives for the same input and options.
-12. Without `--brief`, the report is exactly what it was before there was such an option.
+12. Without `--brief`, the report is exactly what it was before there was such an option, apart from its CAUTION lines.
 13. I never get a location from a file in which a row was swallowed by a quoted cell, or one place has arrivals more than 10 seconds apart.
+14. I get each CAUTION exactly when its rule says so, in both the report and the `--brief` line.
 
 ## Other rules
 - legacy/ is the schools' old module.
 - The score is the sum of the schools' timing errors in whole milliseconds, ignoring their signs, at the start time that makes that sum least. It stays exact when stations are close together, even though that's slower.
 - Four different places are needed, or five with a range of speeds. Stations count as different places however close they are.
+- With exactly that many different places, there's a CAUTION, however many rows there are and whether or not the fit is doubtful.
 - The speeds are LOW and every step from it that doesn't pass HIGH, and there may be at most 200. A range is two or more of them. With just one, however it's written, the report says nothing of speed, though `--speed-step` still has to be from 0.001 to 20 km/s.
 - The best fit is the point and speed with the lowest score. Ties go to a point on the boundary, then to the first or last speed, then to the slower speed, and then to any. The DOUBTFUL lines are about that fit, so a tie between the boundary and an end of the range may show only the boundary's.
 - A best fit at the first or last speed that was tried is doubtful. So with just two speeds, every fit is.
@@ -49,4 +48,4 @@
 - A control character in a school's name is shown as U+FFFD, so a name can't add a line to the report.
 - `--check` compares the lowest of the old search's scores at all the speeds. If that's different, no report or line is printed.
 - The `--brief` line counts every row as a school, even if two share a name or a place. With a range, it gives the slowest and fastest speeds even when they're the same.
-- Its warnings come last, after any `, checked`, and each follows a semicolon. They're the report's, in the report's order: the boundary, the speed, the best distant location and then the farthest. Where the report says that there's no distant or farther point, the line says nothing.
+- Its warnings come last, after any `, checked`, and each follows a semicolon. They're the report's, in the report's order: the boundary, the speed, the fewest places, the best distant location and then the farthest. Where the report says that there's no distant or farther point, the line says nothing.

@@ -381,6 +381,8 @@ test "each distant location has its own speed" with scenarios {
       Grid      east -10 to 30 km, north -20 to 20 km, depth 0 to 30 km, every 2 km
       Speed     5.25 km/s, the best of 4.5 to 6.5 km/s, every 0.25 km/s
 
+      CAUTION: only 5 places, so one wrong clock can move the best fit and leave its score low.
+
       A location 10 km away fits almost as well, with a score of 147 ms:
       east 12 km, north -8 km, depth 22 km, speed 4.5 km/s
       The farthest that fits almost as well is 12 km away, with a score of 246 ms:
@@ -483,6 +485,7 @@ test "if every speed ties, the slowest is shown with both doubts" with scenarios
 
       DOUBTFUL: the best fit is on the boundary of the grid, so the quake may lie outside it.
       DOUBTFUL: the best speed is at an end of the range, so the true one may lie outside it.
+      CAUTION: only 5 places, so one wrong clock can move the best fit and leave its score low.
 
       No distant point of the grid fits almost as well.
       The slowest speed that fits almost as well is 5 km/s, and the fastest is 7 km/s.
@@ -506,6 +509,8 @@ test "a range with just one speed says nothing of speed, and needs four places" 
       Began     2027-01-06T10:15:30.012Z
       Score     49 ms of timing error in all
       Grid      east -10 to 30 km, north -20 to 20 km, depth 0 to 30 km, every 2 km
+
+      CAUTION: only 4 places, so one wrong clock can move the best fit and leave its score low.
 
       No distant point of the grid fits almost as well.
 

@@ -5,6 +5,7 @@ import ./fit { Fit }
 import ./ground { Axis, Grid, Point, Speeds, square_distance }
 import ./readings { Readings }
 import ./search { Location }
+import ./survey { places_needed }
 import ./wording
 
 const doubt = """
@@ -30,7 +31,7 @@ pub fn text(read: Readings, grid: Grid, found: Location) -> Text {
   speeds = read.tremor.speeds
   var out = summary(read, grid, found.best)
   if speeds.is_range() { out.add(speed_line(speeds, found.best)) }
-  out.add(doubt_lines(found))
+  out.add(doubt_lines(speeds, found))
   out.add("\n{rival_lines(speeds, found)}\n")
   if speeds.is_range() { out.add(other_speeds_line(found)) }
   out.add("\n")
@@ -80,6 +81,8 @@ fn warnings(speeds: Speeds, found: Location) -> Text {
     out.add("; DOUBTFUL: the best speed is at an end of the range")
   }
 
+  if found.has_fewest_places { out.add("; CAUTION: only {places_needed(speeds)} places") }
+
   rival = found.rival else return out
   out.add("; a location {away(rival, found.best)} km away fits almost as well")
   out.add(in_brackets(speeds, rival))
@@ -115,12 +118,17 @@ fn speed_line(speeds: Speeds, best: Fit) -> Text {
   "Speed     {km(best.speed)} km/s, the best of {tried}\n"
 }
 
-fn doubt_lines(found: Location) -> Text {
-  claim result == wording.doubts(found)
+fn doubt_lines(speeds: Speeds, found: Location) -> Text {
+  claim result == wording.doubts(speeds, found)
 
   var lines = ""
   if found.is_doubtful { lines.add("{doubt}\n") }
   if found.is_speed_doubtful { lines.add("{speed_doubt}\n") }
+  if found.has_fewest_places {
+    lines.add("CAUTION: only {places_needed(speeds)} places, ")
+    lines.add("so one wrong clock can move the best fit and leave its score low.\n")
+  }
+
   if lines.is_empty() { "" } else { "\n{lines}" }
 }
 

@@ -10,6 +10,7 @@ const alone = Location {
   best,
   is_doubtful: false,
   is_speed_doubtful: false,
+  has_fewest_places: false,
   rival: none,
   farthest: none,
   slowest: 6000,

@@ -13,6 +13,7 @@ pub data Location {
   best: Fit,
   is_doubtful: Bool,  // The best fit is on the boundary, so there may be a better one outside.
   is_speed_doubtful: Bool,  // The same goes for the first or last speed of a range.
+  has_fewest_places: Bool,  // A wrong clock may then move the best fit without raising its score.
   rival: Fit?,  // The best of the distant points, if it fits almost as well.
   farthest: Fit?,  // The farthest point that fits almost as well, if it's beyond the rival.
   slowest: Speed,  // The slowest speed at which any point fits almost as well.
@@ -88,6 +89,10 @@ pub fn locate(tremor: Survey, grid: Grid, distant: Radius, margin: Margin) -> Lo
       result.best.score < total_error(tremor, speed, point, start)
     }
   }
+
+  // It says so if there's no place to spare.
+  claim result.has_fewest_places
+    == (survey.place_count(tremor.stations) == survey.least_places(tremor.speeds))
 
   // A rival is distant and almost as good.
   claim if result.rival is some(rival) {
@@ -183,6 +188,7 @@ pub fn locate(tremor: Survey, grid: Grid, distant: Radius, margin: Margin) -> Lo
     best,
     is_doubtful: grid.is_on_boundary(best.point),
     is_speed_doubtful: speeds.is_range() and speeds.is_end(best.speed),
+    has_fewest_places: tremor.has_fewest_places(),
     rival,
     farthest,
     slowest,

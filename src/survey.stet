@@ -22,7 +22,7 @@ pub spec fn least_places(speeds: Speeds) -> Int {
   if speeds.first == speeds.last { 4 } else { 5 }
 }
 
-spec fn place_count(stations: [Station]) -> Int {
+pub spec fn place_count(stations: [Station]) -> Int {
   SpecSet.of(stations.map(station => station.place)).size()
 }
 
@@ -36,4 +36,11 @@ pub fn Survey.new(take stations: List<Station>, speeds: Speeds) -> Survey {
   places = Set.of(stations.map(station => station.place)).size
   if places < places_needed(speeds) { fail TooFewStations { places } }
   Survey { stations, speeds }
+}
+
+// The arrivals only just settle the unknowns, so none is left over to check a fit with.
+pub fn Survey.has_fewest_places(self) -> Bool {
+  claim result == (place_count(@stations) == least_places(@speeds))
+
+  Set.of(@stations.map(station => station.place)).size == places_needed(@speeds)
 }

@@ -9,7 +9,7 @@ import ./search { Location }
 pub spec fn findings(first_arrival: Moment, grid: Grid, speeds: Speeds, found: Location) -> [u8] {
   summary(first_arrival, grid, found.best)
     + for_range(speeds, speed(speeds, found.best))
-    + doubts(found)
+    + doubts(speeds, found)
     + ("\n" + rival(speeds, found) + "\n")
     + for_range(speeds, other_speeds(found))
     + "\n"
@@ -32,10 +32,11 @@ pub spec fn brief(
     + "\n"
 }
 
-// The line has each of the report's doubts and distant locations, and nothing if there are none.
+// The line has each of the report's doubts, cautions and distant locations, and nothing else.
 pub spec fn warnings(speeds: Speeds, found: Location) -> [u8] {
   only_if(found.is_doubtful, "; DOUBTFUL: the best fit is on the boundary of the grid")
     + only_if(found.is_speed_doubtful, "; DOUBTFUL: the best speed is at an end of the range")
+    + only_if(found.has_fewest_places, "; " + only_places(speeds))
     + brief_rival(speeds, found)
 }
 
@@ -90,17 +91,22 @@ pub spec fn speed(speeds: Speeds, best: Fit) -> [u8] {
     + (km(speeds.first) + " to " + km(speeds.last) + " km/s, every " + km(speeds.step) + " km/s\n")
 }
 
-pub spec fn doubts(found: Location) -> [u8] {
+// The doubts and then the cautions make one paragraph, which is left out if there are none.
+pub spec fn doubts(speeds: Speeds, found: Location) -> [u8] {
   on_boundary: [u8] =
-    "\nDOUBTFUL: the best fit is on the boundary of the grid, so the quake may lie outside it."
+    "DOUBTFUL: the best fit is on the boundary of the grid, so the quake may lie outside it.\n"
   at_end: [u8] =
-    "\nDOUBTFUL: the best speed is at an end of the range, so the true one may lie outside it."
-  match (found.is_doubtful, found.is_speed_doubtful) {
-    (false, false) => ""
-    (true, false) => on_boundary + "\n"
-    (false, true) => at_end + "\n"
-    (true, true) => on_boundary + at_end + "\n"
-  }
+    "DOUBTFUL: the best speed is at an end of the range, so the true one may lie outside it.\n"
+  few = only_places(speeds)
+    + ", so one wrong clock can move the best fit and leave its score low.\n"
+  lines = only_if(found.is_doubtful, on_boundary)
+    + only_if(found.is_speed_doubtful, at_end)
+    + only_if(found.has_fewest_places, few)
+  only_if(lines != "", "\n" + lines)
+}
+
+spec fn only_places(speeds: Speeds) -> [u8] {
+  if speeds.first == speeds.last { "CAUTION: only 4 places" } else { "CAUTION: only 5 places" }
 }
 
 pub spec fn rival(speeds: Speeds, found: Location) -> [u8] {
