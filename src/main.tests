@@ -893,3 +893,9 @@ test "four places get a caution, since they can't show up a bad clock" with scen
     )
   })
 }
+
+test "a space among a time's digits is refused as other bad times are" with scenarios {
+  input = seven_schools().replace("34.022Z", each("34. 22Z", "34.022 0100Z", "soon"))
+  message = "arrival: must be a date and time, such as 2026-01-02T03:04:05Z, on line 3"
+  with_tool(() => expect_failure("", input, 2, message))
+}
