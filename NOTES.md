@@ -15,6 +15,7 @@
 12. Without `--brief`, the report is exactly what it was before there was such an option, apart from its CAUTION lines.
 13. I never get a location from a file in which a row was swallowed by a quoted cell, or one place has arrivals more than 10 seconds apart.
 14. I get each CAUTION exactly when its rule says so, in both the report and the `--brief` line.
+15. A stray space never gets a time read as another.
 
 ## Other rules
 - legacy/ is the schools' old module.
@@ -38,6 +39,7 @@
 - Two rows are at the same place if their coordinates are equal, whatever their names. Their arrivals may be exactly 10 seconds apart, once any part of a millisecond is dropped. If they're further apart, that refusal comes before those for a day's gap and for too few stations.
 - Every row needs an arrival time. Other columns are ignored, but two with the same name are refused. An empty line is skipped, and so is a full row of empty cells below the header. A line of only spaces is refused.
 - A cell runs over more than one line if it holds an LF or a CR, even a lone CR. That's refused before any row is read. A quote that's never closed has an error of its own, with the line where it opens.
+- A space within the time of day, or its fraction, makes a bad time. One between the fraction and the zone doesn't, so `34.02 Z` is 34.020. A zone's name after an offset, as in `+0100 CET`, is ignored, but AM or PM there is refused however it's spaced.
 - Leap seconds aren't counted, so 23:59:60 is read as the second after it.
 - Two rows may share a name or a place. Both count in the score, but one place counts once toward the four or five.
 - The grid starts at LOW, and ends at the last step that doesn't pass HIGH. That last point is its boundary. If an axis has only one or two points, as with a fixed depth, every fit is doubtful.

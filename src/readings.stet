@@ -23,6 +23,27 @@ pub data Row { school: School, east_km: MapKm, north_km: MapKm, arrival: FeltAt 
 
 Row is csv.Csv
 
+// A row's arrival as it was typed. The message is the library's for any other bad time.
+data TypedRow { arrival: TypedTime }
+
+type TypedTime = Text
+  where not has_stray_space(it), "must be a date and time, such as 2026-01-02T03:04:05Z"
+
+TypedRow is csv.Csv
+
+const clock_chars = ascii_set("0123456789:. ")
+
+// Whether a space could get this time misread. The library drops one from anywhere in the time of
+// day, so `34. 22` is 34.220. It also ignores a zone's name, which a space can make of AM or PM.
+fn has_stray_space(time: Str) -> Bool {
+  (before, some(after)) = time.cut(':') else return false
+  zone_at = after.skip(0, clock_chars)
+  name = after[zone_at..].cut(' ').1 else ""
+  before.last_bytes(2).has(' ')
+    or after[..zone_at].trim_end().has(' ')
+    or name.replace(" ", "").lower_ascii() is "am" | "pm"
+}
+
 // `schools` has the name of each station, and the stations' arrivals count from `first_arrival`.
 pub data Readings { schools: List<Text>, first_arrival: Moment, tremor: Survey }
 
@@ -77,19 +98,23 @@ fn check_cells(text: Str) {
 
 // Which rows a text has. This is the CSV library's work, and the proofs take it on trust.
 pub fn rows_of(text: Str) -> List<Row> {
-  // The other claims start from these rows, so none may be dropped, changed or refused here.
+  // The other claims start from these rows, so none may be dropped or changed here.
   claim before csv.decode<Row>(given, _, _) { given == text }
   claim if succeeds {
     csv.decode<Row> returned (result)
   } else {
-    csv.decode<Row> failed _ or check_cells(text) failed _
+    csv.decode<Row> failed _ or check_cells(text) failed _ or csv.decode<TypedRow> failed _
   }
 
-  // No cell has swallowed a line.
+  // No cell has swallowed a line, and every time has been looked at for stray spaces.
   claim if succeeds { not has_cell_over_lines(cells_in(text)) }
+  claim if succeeds { csv.decode<TypedRow>(text) returned _ }
 
   check_cells(text)
-  csv.decode<Row>(text, ',', csv.RecordOptions { trim_cells: true })
+  options = csv.RecordOptions { trim_cells: true }
+  rows = csv.decode<Row>(text, ',', options)
+  _ = csv.decode<TypedRow>(text, ',', options)
+  rows
 }
 
 // There's a station for each row, in order, with that row's name, place and time.
