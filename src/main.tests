@@ -899,3 +899,64 @@ test "a space among a time's digits is refused as other bad times are" with scen
   message = "arrival: must be a date and time, such as 2026-01-02T03:04:05Z, on line 3"
   with_tool(() => expect_failure("", input, 2, message))
 }
+
+// The quake is 55 km deep, and the point below the best fit scores only 2 ms worse.
+test "a quake below the grid gets a caution, though its best fit is inside" with scenarios {
+  input = """
+    school,east_km,north_km,arrival
+    A,5,23,2027-01-06T10:15:39.636Z
+    B,-33,-1,2027-01-06T10:15:43.134Z
+    C,22,-7,2027-01-06T10:15:39.945Z
+    D,22,-6,2027-01-06T10:15:39.856Z
+    E,-19,28,2027-01-06T10:15:41.494Z
+    F,-4,13,2027-01-06T10:15:40.067Z
+    G,-6,-29,2027-01-06T10:15:42.673Z
+    """
+  with_tool(() => {
+    expect_report("--east 5:30 --north 0:25", input, """
+      Location  east 15 km, north 12 km
+      Depth     39.5 km
+      Began     2027-01-06T10:15:32.550Z
+      Score     438 ms of timing error in all
+      Grid      east 5 to 30 km, north 0 to 25 km, depth 0 to 40 km, every 0.5 km
+
+      CAUTION: a side or the bottom of the grid fits almost as well, so the quake may lie outside it.
+
+      No distant point of the grid fits almost as well.
+
+      School  Timing error
+      A             +52 ms
+      B               0 ms
+      C              -2 ms
+      D             -22 ms
+      E            -142 ms
+      F            +210 ms
+      G             +10 ms
+
+      """)
+  })
+}
+
+test "--brief gives both cautions, between the doubts and the distant locations" with scenarios {
+  input = """
+    school,east_km,north_km,arrival
+    Ashford Primary,0,0,2027-01-06T10:15:33.542Z
+    Birchwood High,31.2,4.5,2027-01-06T10:15:34.874Z
+    Cedar Lane,-6.8,27.9,2027-01-06T10:15:37.983Z
+    Dale Academy,-21.4,-12.6,2027-01-06T10:15:36.752Z
+    Elm Street,9.7,-33.1,2027-01-06T10:15:35.260Z
+    Ashford Annex,0,0,2027-01-06T10:15:33.550Z
+    """
+  with_tool(() => {
+    expect_report(
+      "--brief --speed 5.3:6 --east -10:30 --north -20:20 --depth 0:14 --step 2",
+      input,
+      "2027-01-06T10:15:30.003Z: east 12 km, north -8 km, depth 12 km, speed 5.3 km/s (5.3 to 6), score 35 ms from 6 schools"
+        + "; DOUBTFUL: the best speed is at an end of the range"
+        + "; CAUTION: only 5 places"
+        + "; CAUTION: a side or the bottom of the grid fits almost as well"
+        + "; a location 10 km away fits almost as well (east 12 km, north -8 km, depth 2 km, speed 6 km/s, score 264 ms)"
+        + "; the farthest is 12 km away (east 12 km, north -8 km, depth 0 km, speed 6 km/s, score 266 ms)\n",
+    )
+  })
+}
