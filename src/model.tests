@@ -62,6 +62,12 @@ pub fn is_on_face(point: Point, grid: Grid) -> Bool {
   )
 }
 
+pub fn is_on_side_or_bottom(point: Point, grid: Grid) -> Bool {
+  [grid.east.first, grid.east.last].has(point.east)
+    or [grid.north.first, grid.north.last].has(point.north)
+    or point.depth == grid.depth.last
+}
+
 // The best fit has the least of these.
 pub fn Trial.order(self, grid: Grid, speeds: Speeds) -> (Int, Bool, Bool, Int) {
   (@score, not is_on_face(@point, grid), speeds.first < @speed < speeds.last, @speed)
