@@ -29,6 +29,7 @@
 - A speed fits almost as well if any point of the grid, near or distant, fits almost as well at that speed.
 - All six faces of the grid are its boundary, including the surface.
 - A point is distant if it's at least `--distant` from the best fit. It fits almost as well if its score is worse by at most `--margin` for each school, so a score exactly at the margin counts. The defaults are 10 km and 50 ms.
+- The CAUTION about a side or the bottom uses that same margin, but not `--distant`. The grid's top counts only where it's on a side, even if it's below the surface. A fit on any face, including the top, is DOUBTFUL and doesn't get this CAUTION, but one whose speed alone is doubtful can.
 - Of the distant points that fit almost as well, the report names the one that fits best, and then the one that's farthest from the best fit. If none is farther than the first, one line says so in place of the second. If there are no such points, nothing is said of a farthest.
 - Of points that are equally far, the farthest is the one with the lowest score. If that ties too, any may be shown.
 - The farthest point may be on the grid's boundary. That doesn't make the best fit doubtful.
@@ -50,4 +51,4 @@
 - A control character in a school's name is shown as U+FFFD, so a name can't add a line to the report.
 - `--check` compares the lowest of the old search's scores at all the speeds. If that's different, no report or line is printed.
 - The `--brief` line counts every row as a school, even if two share a name or a place. With a range, it gives the slowest and fastest speeds even when they're the same.
-- Its warnings come last, after any `, checked`, and each follows a semicolon. They're the report's, in the report's order: the boundary, the speed, the fewest places, the best distant location and then the farthest. Where the report says that there's no distant or farther point, the line says nothing.
+- Its warnings come last, after any `, checked`, and each follows a semicolon. They're the report's, in the report's order: the boundary, the speed, the fewest places, a side or the bottom, the best distant location and then the farthest. Where the report says that there's no distant or farther point, the line says nothing.

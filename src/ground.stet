@@ -77,6 +77,32 @@ pub spec fn Grid.can_be_left_from(self, point: Point) -> Bool {
     or point.depth + @depth.step > @depth.last
 }
 
+// One step sideways or down from the point would leave the grid.
+pub spec fn Grid.is_at_edge(self, point: Point) -> Bool {
+  point.east - @east.step < @east.first
+    or point.east + @east.step > @east.last
+    or point.north - @north.step < @north.first
+    or point.north + @north.step > @north.last
+    or point.depth + @depth.step > @depth.last
+}
+
+fn Axis.only(self, at: Metres) -> Axis { Axis { first: at, last: at, step: @step } }
+
+// The bottom and the four sides, each as a grid of its own.
+pub fn Grid.edges(self) -> [Grid; 5] {
+  claim every point: Point {
+    result.any(edge => edge.has(point)) == (@has(point) and @is_at_edge(point))
+  }
+
+  [
+    Grid { ..self, depth: @depth.only(@depth.last) },
+    Grid { ..self, east: @east.only(@east.first) },
+    Grid { ..self, east: @east.only(@east.last) },
+    Grid { ..self, north: @north.only(@north.first) },
+    Grid { ..self, north: @north.only(@north.last) },
+  ]
+}
+
 fn Axis.middle(self) -> Metres { (@first + @last) / 2 }
 
 // The middle of the grid's box, which may lie between its points.

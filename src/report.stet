@@ -16,6 +16,10 @@ const speed_doubt = """
   DOUBTFUL: the best speed is at an end of the range, so the true one may lie outside it.
   """
 
+const edge_caution = """
+  CAUTION: a side or the bottom of the grid fits almost as well, so the quake may lie outside it.
+  """
+
 pub fn text(read: Readings, grid: Grid, found: Location) -> Text {
   require found.best.errors.size == read.schools.size
   proved require wording.can_show_start(read.first_arrival, found.best)
@@ -82,6 +86,9 @@ fn warnings(speeds: Speeds, found: Location) -> Text {
   }
 
   if found.has_fewest_places { out.add("; CAUTION: only {places_needed(speeds)} places") }
+  if found.is_edge_close {
+    out.add("; CAUTION: a side or the bottom of the grid fits almost as well")
+  }
 
   rival = found.rival else return out
   out.add("; a location {away(rival, found.best)} km away fits almost as well")
@@ -129,6 +136,7 @@ fn doubt_lines(speeds: Speeds, found: Location) -> Text {
     lines.add("so one wrong clock can move the best fit and leave its score low.\n")
   }
 
+  if found.is_edge_close { lines.add("{edge_caution}\n") }
   if lines.is_empty() { "" } else { "\n{lines}" }
 }
 

@@ -11,6 +11,7 @@ const alone = Location {
   is_doubtful: false,
   is_speed_doubtful: false,
   has_fewest_places: false,
+  is_edge_close: false,
   rival: none,
   farthest: none,
   slowest: 6000,

@@ -14,6 +14,7 @@ pub data Location {
   is_doubtful: Bool,  // The best fit is on the boundary, so there may be a better one outside.
   is_speed_doubtful: Bool,  // The same goes for the first or last speed of a range.
   has_fewest_places: Bool,  // A wrong clock may then move the best fit without raising its score.
+  is_edge_close: Bool,  // The best fit is inside, but a side or the bottom fits almost as well.
   rival: Fit?,  // The best of the distant points, if it fits almost as well.
   farthest: Fit?,  // The farthest point that fits almost as well, if it's beyond the rival.
   slowest: Speed,  // The slowest speed at which any point fits almost as well.
@@ -41,6 +42,15 @@ spec fn has_best_speed(found: Fit, tremor: Survey) -> Bool {
 spec fn fits_at(tremor: Survey, grid: Grid, speed: Speed, max_score: Int) -> Bool {
   any point: Point, start: Int {
     is_searched(tremor, grid, speed, point)
+      and total_error(tremor, speed, point, start) <= max_score
+  }
+}
+
+// At one of the speeds, some point of a side or the bottom scores at most `max_score`.
+spec fn fits_at_edge(tremor: Survey, grid: Grid, max_score: Int) -> Bool {
+  any speed: Speed, point: Point, start: Int {
+    is_searched(tremor, grid, speed, point)
+      and grid.is_at_edge(point)
       and total_error(tremor, speed, point, start) <= max_score
   }
 }
@@ -93,6 +103,11 @@ pub fn locate(tremor: Survey, grid: Grid, distant: Radius, margin: Margin) -> Lo
   // It says so if there's no place to spare.
   claim result.has_fewest_places
     == (survey.place_count(tremor.stations) == survey.least_places(tremor.speeds))
+
+  // A fit that isn't on the boundary is flagged just when a side or the bottom is almost as good.
+  claim result.is_edge_close
+    == (not grid.can_be_left_from(result.best.point)
+      and fits_at_edge(tremor, grid, result.best.score + margin * tremor.stations.size))
 
   // A rival is distant and almost as good.
   claim if result.rival is some(rival) {
@@ -184,16 +199,30 @@ pub fn locate(tremor: Survey, grid: Grid, distant: Radius, margin: Margin) -> Lo
       else panic("the best fit itself would do")
   }
 
+  is_doubtful = grid.is_on_boundary(best.point)
   Location {
     best,
-    is_doubtful: grid.is_on_boundary(best.point),
+    is_doubtful,
     is_speed_doubtful: speeds.is_range() and speeds.is_end(best.speed),
     has_fewest_places: tremor.has_fewest_places(),
+    is_edge_close: not is_doubtful and does_edge_fit(tremor, grid, max_score),
     rival,
     farthest,
     slowest,
     fastest,
   }
+}
+
+fn does_edge_fit(tremor: Survey, grid: Grid, max_score: Int) -> Bool {
+  claim result == fits_at_edge(tremor, grid, max_score)
+
+  for edge in grid.edges() {
+    region = Region { grid: edge, hole: edge.first(), radius: 0 }
+    goal = Goal { region, speeds: tremor.speeds, max_score, prefers: :first }
+    if find(tremor, goal) is not none { return true }
+  }
+
+  false
 }
 
 // The points of a grid, apart from those that are less than `radius` from `hole`.
@@ -216,13 +245,14 @@ fn Region.square_reach(self, block: Grid) -> Int { square_distance(block.farthes
 // `max_score`.
 data Goal { region: Region, speeds: Speeds, max_score: Int, prefers: Preference }
 
-// Any tie that's left goes to the slower speed.
+// For the first three, any tie that's left goes to the slower speed.
 type Preference =
   | best      // The lowest score, the boundary, and then an end speed, so a tie can't hide a doubt.
   | rival     // The lowest score, and then the boundary.
   | farthest  // The farthest from the hole, and then the lowest score.
   | slowest   // The slowest speed, whatever the point and its score.
   | fastest
+  | first  // Whichever is found first, which ends the search.
 
 spec fn Goal.allows(self, speed: Speed, point: Point, score: Int) -> Bool {
   @region.has(point) and @speeds.has(speed) and score <= @max_score
@@ -238,6 +268,7 @@ fn Goal.rank(self, speed: Speed, score: Int, square_from_hole: Int, is_on_bounda
     :farthest => (-square_from_hole, score, speed)
     :slowest => (speed, 0, 0)
     :fastest => (-speed, 0, 0)
+    :first => (0, 0, 0)
   }
 }
 
@@ -249,6 +280,7 @@ spec fn Goal.rank_of(self, speed: Speed, point: Point, score: Int) -> (Int, Int,
     :farthest => (-square_metres(point, @region.hole), score, speed)
     :slowest => (speed, 0, 0)
     :fastest => (-speed, 0, 0)
+    :first => (0, 0, 0)
   }
 }
 
@@ -328,7 +360,7 @@ fn explore(tremor: Survey, goal: Goal, block: Grid, speeds: [Speed], edit leader
   var first = Prospect(tremor, low, speeds), second = Prospect(tremor, high, speeds)
   last = speeds.size - 1
   is_high_first = match goal.prefers {
-    :best | :rival => second.least_score() < first.least_score()
+    :best | :rival | :first => second.least_score() < first.least_score()
     :farthest => region.square_reach(high) > region.square_reach(low)
     :slowest => second.bounds[0].least_score < first.bounds[0].least_score
     :fastest => second.bounds[last].least_score < first.bounds[last].least_score

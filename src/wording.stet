@@ -37,6 +37,10 @@ pub spec fn warnings(speeds: Speeds, found: Location) -> [u8] {
   only_if(found.is_doubtful, "; DOUBTFUL: the best fit is on the boundary of the grid")
     + only_if(found.is_speed_doubtful, "; DOUBTFUL: the best speed is at an end of the range")
     + only_if(found.has_fewest_places, "; " + only_places(speeds))
+    + only_if(
+      found.is_edge_close,
+      "; CAUTION: a side or the bottom of the grid fits almost as well",
+    )
     + brief_rival(speeds, found)
 }
 
@@ -99,9 +103,11 @@ pub spec fn doubts(speeds: Speeds, found: Location) -> [u8] {
     "DOUBTFUL: the best speed is at an end of the range, so the true one may lie outside it.\n"
   few = only_places(speeds)
     + ", so one wrong clock can move the best fit and leave its score low.\n"
+  at_edge: [u8] = "CAUTION: a side or the bottom of the grid fits almost as well, so the quake may lie outside it.\n"
   lines = only_if(found.is_doubtful, on_boundary)
     + only_if(found.is_speed_doubtful, at_end)
     + only_if(found.has_fewest_places, few)
+    + only_if(found.is_edge_close, at_edge)
   only_if(lines != "", "\n" + lines)
 }
 
