@@ -56,6 +56,7 @@ pub fn brief(read: Readings, found: Location, is_checked: Bool) -> Text {
 
   // However short it is, it never makes a location look surer than the report does.
   claim if found.is_doubtful or found.is_speed_doubtful { result.contains("DOUBTFUL") }
+  claim if found.has_fewest_places or found.is_edge_close { result.contains("CAUTION") }
   claim if found.rival is not none { result.contains("fits almost as well") }
 
   // It adds just one line to a log.
@@ -75,6 +76,7 @@ pub fn brief(read: Readings, found: Location, is_checked: Bool) -> Text {
 fn warnings(speeds: Speeds, found: Location) -> Text {
   claim result == wording.warnings(speeds, found) and not result.has('\n')
   claim if found.is_doubtful or found.is_speed_doubtful { result.starts_with("; DOUBTFUL") }
+  claim if found.has_fewest_places or found.is_edge_close { result.contains("CAUTION") }
 
   var out = ""
   if found.is_doubtful {
@@ -85,7 +87,7 @@ fn warnings(speeds: Speeds, found: Location) -> Text {
     out.add("; DOUBTFUL: the best speed is at an end of the range")
   }
 
-  if found.has_fewest_places { out.add("; CAUTION: only {places_needed(speeds)} places") }
+  if found.has_fewest_places { out.add("; {only_places(speeds)}") }
   if found.is_edge_close {
     out.add("; CAUTION: a side or the bottom of the grid fits almost as well")
   }
@@ -127,17 +129,25 @@ fn speed_line(speeds: Speeds, best: Fit) -> Text {
 
 fn doubt_lines(speeds: Speeds, found: Location) -> Text {
   claim result == wording.doubts(speeds, found)
+  claim if found.is_doubtful { result.contains(doubt) }
+  claim if found.is_speed_doubtful { result.contains(speed_doubt) }
 
   var lines = ""
   if found.is_doubtful { lines.add("{doubt}\n") }
   if found.is_speed_doubtful { lines.add("{speed_doubt}\n") }
   if found.has_fewest_places {
-    lines.add("CAUTION: only {places_needed(speeds)} places, ")
+    lines.add("{only_places(speeds)}, ")
     lines.add("so one wrong clock can move the best fit and leave its score low.\n")
   }
 
   if found.is_edge_close { lines.add("{edge_caution}\n") }
   if lines.is_empty() { "" } else { "\n{lines}" }
+}
+
+fn only_places(speeds: Speeds) -> Text {
+  claim result == wording.only_places(speeds) and not result.has('\n')
+
+  "CAUTION: only {places_needed(speeds)} places"
 }
 
 fn rival_lines(speeds: Speeds, found: Location) -> Text {

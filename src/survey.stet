@@ -33,7 +33,7 @@ pub fn Survey.new(take stations: List<Station>, speeds: Speeds) -> Survey {
   claim fails == (place_count(old stations) < least_places(speeds))
   claim if succeeds { result.stations == old stations and result.speeds == speeds }
 
-  places = Set.of(stations.map(station => station.place)).size
+  places = count_places(stations)
   if places < places_needed(speeds) { fail TooFewStations { places } }
   Survey { stations, speeds }
 }
@@ -42,5 +42,11 @@ pub fn Survey.new(take stations: List<Station>, speeds: Speeds) -> Survey {
 pub fn Survey.has_fewest_places(self) -> Bool {
   claim result == (place_count(@stations) == least_places(@speeds))
 
-  Set.of(@stations.map(station => station.place)).size == places_needed(@speeds)
+  count_places(@stations) == places_needed(@speeds)
+}
+
+fn count_places(stations: [Station]) -> Int {
+  claim result == place_count(stations)
+
+  Set.of(stations.map(station => station.place)).size
 }

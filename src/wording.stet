@@ -111,7 +111,7 @@ pub spec fn doubts(speeds: Speeds, found: Location) -> [u8] {
   only_if(lines != "", "\n" + lines)
 }
 
-spec fn only_places(speeds: Speeds) -> [u8] {
+pub spec fn only_places(speeds: Speeds) -> [u8] {
   if speeds.first == speeds.last { "CAUTION: only 4 places" } else { "CAUTION: only 5 places" }
 }
 
