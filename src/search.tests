@@ -127,7 +127,8 @@ test "classrooms in one building don't cost a call of C for each point" {
 }
 
 // A call costs far more than a travel time does. The search goes over the grid twice, and once
-// more if there's a rival. Each pass may need a call, however small the grid is.
+// more if there's a rival. Each pass may need a call, however small the grid is. The rest of the
+// allowance has to cover the sides and the bottom too.
 test "however little is discarded, travel times are fetched many at a time" (seed: u64) {
   for (tremor, grid) in model.worlds(seed) {
     before = OldModule.travel_times.calls.size

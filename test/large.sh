@@ -40,6 +40,27 @@ schools 20000 120 20 > tremor.csv
 expect_report 'east 40 km, north -25 km' tremor.csv
 expect_report ' ms from 20000 schools' tremor.csv --brief
 
+# Expects a quick refusal of tremor.csv, with this text in the error.
+expect_refusal() {
+  code=0
+  timeout 10 "$PROGRAM" tremor.csv > out 2> err || code=$?
+  [ "$code" = 2 ] && [ ! -s out ] && grep -qF -- "$1" err ||
+    { echo "expected '$1', but got exit code $code: $(cat err)"; exit 1; }
+}
+
+# Searching these two tremors would take minutes.
+{ schools 50 100 80; schools 50 100 80 | sed '1d; s/T10:1/T10:2/'; } > tremor.csv
+expect_refusal 'two tremors or a wrong clock'
+
+# Each fault is at the end of 200,000 rows, half of which share one place.
+{ schools 100000 120 20; yes Hall,0,0,2027-01-06T10:15:08Z | head -n 100000; } > rows.csv
+{ cat rows.csv; echo Lab,0,0,2027-01-06T10:15:18.001Z; } > tremor.csv
+expect_refusal 'the arrival at Lab is more than 10 seconds after'
+{ cat rows.csv; printf '",0,0,2027-01-06T10:15:08Z\n",0,0,2027-01-06T10:15:08Z\n'; } > tremor.csv
+expect_refusal 'more than one line, on line 200002'
+{ cat rows.csv; echo 'Lab,0,0,2027-01-06T10:15:08. 22Z'; } > tremor.csv
+expect_refusal 'arrival: must be a date and time, such as 2026-01-02T03:04:05Z, on line 200002'
+
 # Trying all of these 260 million points would take many minutes.
 schools 200 800 80 > tremor.csv
 timeout 10 "$PROGRAM" tremor.csv > out || { echo "200 schools failed, or took over 10 s"; exit 1; }
@@ -47,6 +68,7 @@ expect_report 'fits almost as well is 14 km away, with a score of 13670 ms' trem
 
 # Every point fits, so the farthest is a corner.
 expect_report 'east -446 km, north 447 km, depth 40 km' tremor.csv --margin 86400000
+expect_report 'CAUTION: a side or the bottom' tremor.csv --margin 86400000 --brief
 
 # The same schools, at 21 speeds and then at the most that a range may have.
 timeout 10 "$PROGRAM" tremor.csv --speed 5:7 > out || { echo "21 speeds failed, or took over 10 s"; exit 1; }
