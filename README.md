@@ -41,6 +41,27 @@ If distant points fit almost as well, the report names the best of them, and the
 
 If none is farther than the first, it says `No farther point of the grid fits almost as well.` Only the grid is searched, so if the farthest is at its side or bottom, a larger grid may have a farther one.
 
+### Cautions
+Two more warnings can follow any `DOUBTFUL` lines, or stand in their place:
+
+    CAUTION: only 4 places, so one wrong clock can move the best fit and leave its score low.
+    CAUTION: a side or the bottom of the grid fits almost as well, so the quake may lie outside it.
+
+The first is given when the schools are in exactly the fewest different places allowed, which is 4, or 5 with a range of speeds. Another school somewhere else gives the fit something to be checked against.
+
+The second is given when the best fit isn't on the boundary, but a point on one of the four sides or the bottom fits almost as well, near or distant, at any speed. Try a wider or deeper grid. A point of the surface counts only where it's also on a side.
+
+### Files that are refused
+These mistakes in a pooled file get an error and exit code 2, and no location:
+- **Two rows at the same place whose arrivals are more than 10 seconds apart,** whatever their names. The file may hold two tremors or a wrong clock, and the error names two such schools.
+- **A cell that runs over more than one line,** in any column or the header. A ditto mark (`"`) starts one, and would swallow the rows below it. The error gives the line where the cell starts.
+- **A space within a time of day,** as in `10:15:34. 22Z`. Spaces around it are fine, as in `2027-01-06 11:15:34.022 +01:00`.
+
+### What it can't notice
+- Two tremors within 10 seconds of each other, or felt at different places, aren't noticed. They give a meaningless location, and may be slow.
+- A wrong clock can mislead with more places too, and then there's no caution about it.
+- Stations in one building can take many minutes. They get no warning, and nor does a coarse `--step`, which can miss a better fit between its points.
+
 ### Finding the speed
 A wrong speed can mislead without warning. The quake in examples/slow_waves.csv is 12 km deep, with waves of 5.3 km/s, and the default speed puts it at 6.5 km. If you don't know the speed, give a range. That needs schools in five different places.
 
@@ -70,7 +91,7 @@ A range adds the best speed, and in brackets the slowest and fastest that fit al
     $ out/quake examples/slow_waves.csv --brief --speed 5:7 --check
     2027-01-06T10:15:29.597Z: east 12 km, north -8 km, depth 14 km, speed 5.1 km/s (5 to 5.9), score 54 ms from 8 schools, checked
 
-If the report would have a doubt or a distant location, the line ends with those too, each after a semicolon.
+If the report would have a doubt, a caution or a distant location, the line ends with those too, in that order and each after a semicolon. A doubt or a caution is given up to its comma.
 
     $ out/quake examples/tremor.csv --brief --east -20:5
     2027-01-06T10:15:29.881Z: east 5 km, north -10 km, depth 14 km, score 4155 ms from 7 schools; DOUBTFUL: the best fit is on the boundary of the grid; a location 10.012 km away fits almost as well (east 5 km, north -9.5 km, depth 4 km, score 4282 ms); the farthest is 14.08 km away (east 5 km, north -11.5 km, depth 0 km, score 4375 ms)
@@ -111,7 +132,9 @@ These hold for any input and options, in a run that finishes. They're about the 
 
 **What's searched**
 - The stations are the rows of the file that was named, or of standard input: all of them, in order, each with its own name, place and time. The proof starts from the rows that the CSV library returns.
-- Rows that can be read are accepted, unless their arrivals are more than a day apart or they're in fewer than four places, or five with a range of speeds. When rows are refused, no report or line is printed, and the exit code isn't 0.
+- No file is searched in which a cell runs over more than one line, by the CSV library's definition of a cell. That check refuses no other valid CSV.
+- No file is searched in which one place has arrivals more than 10 seconds apart, in whole milliseconds. Once its rows are read, that refusal comes before any other, and the schools that it finds are those of two such rows.
+- Other rows that can be read are accepted, unless their arrivals are more than a day apart or they're in fewer than four places, or five with a range of speeds. When rows are refused, no report or line is printed, and the exit code isn't 0.
 - The grid has every step from LOW that doesn't pass HIGH, and no other point. Without `--east` or `--north`, LOW and HIGH are the nearest whole kilometres that are 50 km past all the schools, or else the map's edge.
 - The speeds are every step from their LOW that doesn't pass their HIGH, and no other. The search also uses the `--distant` and `--margin` that were chosen. The proof starts from the options once they've been parsed.
 
@@ -120,6 +143,8 @@ These hold for any input and options, in a run that finishes. They're about the 
 - Each station's error is its arrival time less the time predicted from that location, speed and start time. The score is the sum of those errors, ignoring signs.
 - The fit is doubtful if it's on the boundary, and only then. Otherwise it scores less than every point on the boundary, at every speed.
 - Its speed is doubtful if it's the first or last of a range, and only then. A fit with neither doubt also scores less than every point at those two speeds.
+- It has the caution about places if there are exactly four different ones, or five with a range, and only then.
+- It has the caution about a side or the bottom if it isn't on the boundary and a point of one of those fits almost as well at any of the speeds, and only then.
 - Ties go to the boundary, then to the first or last speed, and then to the slower speed.
 - If any distant point fits almost as well, at any of the speeds, the best such point is named. Otherwise none is. "Almost as well" means a score that's worse by at most `--margin` for each school.
 - If a point that fits almost as well is farther from the best fit than that one, the farthest such point is named too. Of those that are equally far, it has the lowest score.
@@ -127,11 +152,11 @@ These hold for any input and options, in a run that finishes. They're about the 
 - The slowest and fastest speeds that are named each have a point that fits almost as well. No slower or faster speed of the range has one.
 
 **What's printed**
-- The report has the location, score and grid as they were found, with no coordinate rounded. It has a DOUBTFUL line for each doubt, and none without one. If a distant location was found, it has its place, distance and score, and then the same for the farthest, or a line to say that none is farther.
+- The report has the location, score and grid as they were found, with no coordinate rounded. It has a DOUBTFUL line for each doubt and then a CAUTION line for each caution, and none without one. If a distant location was found, it has its place, distance and score, and then the same for the farthest, or a line to say that none is farther.
 - With a range, it also has the best speed, the range, each distant location's speed, and the slowest and fastest. With one speed, it has none of those.
 - The start time is in the years 0 to 9999, so it can be written as a date.
 - Each school has one row in the table, with its own name and its own error. The proof stops where libraries line up those rows, and write the start time as a date.
-- The `--brief` line has the start time, location and score as they were found, written as the report writes them, and the number of rows. With a range, it also has the best, slowest and fastest speeds. It has the same doubts and distant locations as the report, and its only line break is at its end.
+- The `--brief` line has the start time, location and score as they were found, written as the report writes them, and the number of rows. With a range, it also has the best, slowest and fastest speeds. It has the same doubts, cautions and distant locations as the report, and its only line break is at its end.
 - The output is that report, or with `--brief` that line, and nothing else.
 - With `--check`, nothing is printed unless the old search ran at each speed, with the same stations and grid, and its lowest score was the same. The output says that it was checked in that case, and in no other. The proof stops where the stations and grid are handed to C.
 
@@ -143,6 +168,8 @@ These hold for any input and options, in a run that finishes. They're about the 
 - That the travel times come from the old predictor.
 - That runs with and without `--brief` choose the same point when several tie. Both are proved to call the search with what was asked for.
 - Turning CSV into rows and the command line into options, including their limits and defaults.
+- That a stray space never gets a time misread, which is tried at every position in eight spellings of a time.
+- Which line is given for a cell that runs over several.
 - The table's layout, the date's text, the wording of errors, and which exit code each has.
 
 The tests send made-up files and options through the whole command, and compare every byte of its report with a plain model's, its score with the old search's, and its `--brief` line with one that's copied out of the report. Those have up to 60 schools, 2,000 points and six speeds, anywhere on the map. The scripts in test/ compare the built program with the old search on 80 quakes of up to 100 schools and 250,000 points, 20 of them with a range of speeds, and on a few with millions of points. slow/many_rows.sh, which is run by hand, gives it 10 million rows.
