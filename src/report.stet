@@ -23,8 +23,8 @@ const edge_caution = """
 pub fn text(read: Readings, grid: Grid, found: Location) -> Text {
   require found.best.errors.size == read.schools.size
   proved require wording.can_show_start(read.first_arrival, found.best)
-  claim if found.is_doubtful { result.contains(doubt) }
-  claim if found.is_speed_doubtful { result.contains(speed_doubt) }
+  claim if found.is_on_boundary { result.contains(doubt) }
+  claim if found.has_end_speed { result.contains(speed_doubt) }
 
   // The library lines up the table's columns, and the proof takes that on trust.
   claim any unicode.format_table(rows, _) returned lines {
@@ -55,7 +55,7 @@ pub fn brief(read: Readings, found: Location, is_checked: Bool) -> Text {
     == wording.brief(read.first_arrival, read.tremor.speeds, found, read.schools.size, is_checked)
 
   // However short it is, it never makes a location look surer than the report does.
-  claim if found.is_doubtful or found.is_speed_doubtful { result.contains("DOUBTFUL") }
+  claim if found.is_on_boundary or found.has_end_speed { result.contains("DOUBTFUL") }
   claim if found.has_fewest_places or found.is_edge_close { result.contains("CAUTION") }
   claim if found.rival is not none { result.contains("fits almost as well") }
 
@@ -64,7 +64,10 @@ pub fn brief(read: Readings, found: Location, is_checked: Bool) -> Text {
 
   speeds = read.tremor.speeds
   var out = "{began(read, found.best)}: {place_line(speeds, found.best)}"
-  if speeds.is_range() { out.add(" ({km(found.slowest)} to {km(found.fastest)})") }
+  if speeds.is_range() {
+    out.add(" ({km_per_s(found.slowest)} to {km_per_s(found.fastest)})")
+  }
+
   out.add(", score {found.best.score} ms from {read.schools.size} schools")
   if is_checked { out.add(", checked") }
   out.add(warnings(speeds, found))
@@ -75,15 +78,15 @@ pub fn brief(read: Readings, found: Location, is_checked: Bool) -> Text {
 
 fn warnings(speeds: Speeds, found: Location) -> Text {
   claim result == wording.warnings(speeds, found) and not result.has('\n')
-  claim if found.is_doubtful or found.is_speed_doubtful { result.starts_with("; DOUBTFUL") }
+  claim if found.is_on_boundary or found.has_end_speed { result.starts_with("; DOUBTFUL") }
   claim if found.has_fewest_places or found.is_edge_close { result.contains("CAUTION") }
 
   var out = ""
-  if found.is_doubtful {
+  if found.is_on_boundary {
     out.add("; DOUBTFUL: the best fit is on the boundary of the grid")
   }
 
-  if found.is_speed_doubtful {
+  if found.has_end_speed {
     out.add("; DOUBTFUL: the best speed is at an end of the range")
   }
 
@@ -123,18 +126,19 @@ fn summary(read: Readings, grid: Grid, best: Fit) -> Text {
 fn speed_line(speeds: Speeds, best: Fit) -> Text {
   claim result == wording.speed(speeds, best)
 
-  tried = "{km(speeds.first)} to {km(speeds.last)} km/s, every {km(speeds.step)} km/s"
-  "Speed     {km(best.speed)} km/s, the best of {tried}\n"
+  tried =
+    "{km_per_s(speeds.first)} to {km_per_s(speeds.last)} km/s, every {km_per_s(speeds.step)} km/s"
+  "Speed     {km_per_s(best.speed)} km/s, the best of {tried}\n"
 }
 
 fn doubt_lines(speeds: Speeds, found: Location) -> Text {
   claim result == wording.doubts(speeds, found)
-  claim if found.is_doubtful { result.contains(doubt) }
-  claim if found.is_speed_doubtful { result.contains(speed_doubt) }
+  claim if found.is_on_boundary { result.contains(doubt) }
+  claim if found.has_end_speed { result.contains(speed_doubt) }
 
   var lines = ""
-  if found.is_doubtful { lines.add("{doubt}\n") }
-  if found.is_speed_doubtful { lines.add("{speed_doubt}\n") }
+  if found.is_on_boundary { lines.add("{doubt}\n") }
+  if found.has_end_speed { lines.add("{speed_doubt}\n") }
   if found.has_fewest_places {
     lines.add("{only_places(speeds)}, ")
     lines.add("so one wrong clock can move the best fit and leave its score low.\n")
@@ -175,7 +179,7 @@ fn other_speeds_line(found: Location) -> Text {
   claim result == wording.other_speeds(found)
 
   """
-    The slowest speed that fits almost as well is {km(found.slowest)} km/s, and the fastest is {km(found.fastest)} km/s.
+    The slowest speed that fits almost as well is {km_per_s(found.slowest)} km/s, and the fastest is {km_per_s(found.fastest)} km/s.
 
     """
 }
@@ -204,20 +208,24 @@ fn place_line(speeds: Speeds, other: Fit) -> Text {
   claim result == wording.place(speeds, other) and not result.has('\n')
 
   place = "{on_map(other.point)}, depth {km(other.point.depth)} km"
-  if speeds.is_range() { "{place}, speed {km(other.speed)} km/s" } else { place }
+  if speeds.is_range() { "{place}, speed {km_per_s(other.speed)} km/s" } else { place }
 }
 
 fn away(other: Fit, from: Fit) -> Text { km(square_distance(other.point, from.point).isqrt()) }
 
 fn span(axis: Axis) -> Text { "{km(axis.first)} to {km(axis.last)} km" }
 
-// `without_trailing_zeros` would be shorter, but nothing can be proved of it.
-fn km(metres: Int) -> Text {
-  claim result == wording.km(metres) and not result.has('\n')
+fn km(metres: Int) -> Text { thousandths(metres) }
 
-  var fraction = metres.abs() % 1000, places = 3
+fn km_per_s(metres_per_s: Int) -> Text { thousandths(metres_per_s) }
+
+// `without_trailing_zeros` would be shorter, but nothing can be proved of it.
+fn thousandths(count: Int) -> Text {
+  claim result == wording.thousandths(count) and not result.has('\n')
+
+  var fraction = count.abs() % 1000, places = 3
   if fraction % 10 == 0 { (fraction, places) = (fraction / 10, 2) }
   if fraction % 10 == 0 { (fraction, places) = (fraction / 10, 1) }
-  whole = "{if metres < 0 { "-" } else { "" }}{metres.abs() / 1000}"
+  whole = "{if count < 0 { "-" } else { "" }}{count.abs() / 1000}"
   if fraction == 0 { whole } else { "{whole}.{fraction.zero_pad(places)}" }
 }

@@ -8,8 +8,8 @@ const best = Fit { point: place, speed: 6000, start: -1250, errors: [0, 120, -7,
 
 const alone = Location {
   best,
-  is_doubtful: false,
-  is_speed_doubtful: false,
+  is_on_boundary: false,
+  has_end_speed: false,
   has_fewest_places: false,
   is_edge_close: false,
   rival: none,
@@ -54,7 +54,7 @@ test "a report gives the location, the depth and each school's error" {
 
 test "a doubt and a rival are both shown" {
   rival = Fit { ..best, point: Point { ..place, north: -20_000 }, score: 130 }
-  expect report_of(Location { ..alone, is_doubtful: true, rival }).contains("""
+  expect report_of(Location { ..alone, is_on_boundary: true, rival }).contains("""
 
     DOUBTFUL: the best fit is on the boundary of the grid, so the quake may lie outside it.
 
@@ -83,8 +83,8 @@ test "a range adds the speed, its own doubt, each location's speed and the other
   farthest = Fit { ..best, point: Point { ..place, north: -30_000 }, speed: 5750, score: 140 }
   found = Location {
     ..alone,
-    is_doubtful: true,
-    is_speed_doubtful: true,
+    is_on_boundary: true,
+    has_end_speed: true,
     rival,
     farthest,
     slowest: 5000,
@@ -152,7 +152,7 @@ test "a range adds the speeds to the line, even if they're the same" {
 test "the line ends with any doubt or distant location" {
   read = readings_of(names, model.only(6000))
   plain = "{line_start}, score 127 ms from 4 schools"
-  expect brief(read, Location { ..alone, is_doubtful: true }, false)
+  expect brief(read, Location { ..alone, is_on_boundary: true }, false)
     == "{plain}; DOUBTFUL: the best fit is on the boundary of the grid\n"
 
   rival = Fit { ..best, point: Point { ..place, north: -20_000 }, score: 130 }
@@ -166,8 +166,8 @@ test "all of the warnings follow the check, on the same line" {
   farthest = Fit { ..best, point: Point { ..place, north: -30_000 }, speed: 5750, score: 140 }
   found = Location {
     ..alone,
-    is_doubtful: true,
-    is_speed_doubtful: true,
+    is_on_boundary: true,
+    has_end_speed: true,
     rival,
     farthest,
     slowest: 5000,

@@ -11,8 +11,8 @@ pub type Margin = Int where 0 <= it <= survey.max_arrival_ms
 
 pub data Location {
   best: Fit,
-  is_doubtful: Bool,  // The best fit is on the boundary, so there may be a better one outside.
-  is_speed_doubtful: Bool,  // The same goes for the first or last speed of a range.
+  is_on_boundary: Bool,  // The best fit is then doubtful, since there may be a better one outside.
+  has_end_speed: Bool,  // The same goes for the first or last speed of a range.
   has_fewest_places: Bool,  // A wrong clock may then move the best fit without raising its score.
   is_edge_close: Bool,  // The best fit is inside, but a side or the bottom fits almost as well.
   rival: Fit?,  // The best of the distant points, if it fits almost as well.
@@ -69,9 +69,9 @@ pub fn locate(tremor: Survey, grid: Grid, distant: Radius, margin: Margin) -> Lo
 
   // A fit is doubtful if it's on the boundary, and one that isn't beats the whole boundary
   // outright, at every speed.
-  claim result.is_doubtful == grid.can_be_left_from(result.best.point)
+  claim result.is_on_boundary == grid.can_be_left_from(result.best.point)
   claim every speed: Speed, point: Point, start: Int {
-    if not result.is_doubtful
+    if not result.is_on_boundary
         and is_searched(tremor, grid, speed, point)
         and grid.can_be_left_from(point) {
       result.best.score < total_error(tremor, speed, point, start)
@@ -80,12 +80,12 @@ pub fn locate(tremor: Survey, grid: Grid, distant: Radius, margin: Margin) -> Lo
 
   // Its speed is doubtful if that ends a range. Otherwise it beats every point at both ends
   // outright, except that a fit on the boundary may tie with one inside.
-  claim result.is_speed_doubtful == ends_range(result.best.speed, tremor.speeds)
+  claim result.has_end_speed == ends_range(result.best.speed, tremor.speeds)
   claim every speed: Speed, point: Point, start: Int {
-    if not result.is_speed_doubtful
+    if not result.has_end_speed
         and is_searched(tremor, grid, speed, point)
         and ends_range(speed, tremor.speeds)
-        and (not result.is_doubtful or grid.can_be_left_from(point)) {
+        and (not result.is_on_boundary or grid.can_be_left_from(point)) {
       result.best.score < total_error(tremor, speed, point, start)
     }
   }
@@ -94,8 +94,8 @@ pub fn locate(tremor: Survey, grid: Grid, distant: Radius, margin: Margin) -> Lo
   claim every speed: Speed, point: Point, start: Int {
     if is_searched(tremor, grid, speed, point)
         and speed < result.best.speed
-        and grid.can_be_left_from(point) == result.is_doubtful
-        and ends_range(speed, tremor.speeds) == result.is_speed_doubtful {
+        and grid.can_be_left_from(point) == result.is_on_boundary
+        and ends_range(speed, tremor.speeds) == result.has_end_speed {
       result.best.score < total_error(tremor, speed, point, start)
     }
   }
@@ -199,13 +199,13 @@ pub fn locate(tremor: Survey, grid: Grid, distant: Radius, margin: Margin) -> Lo
       else panic("the best fit itself would do")
   }
 
-  is_doubtful = grid.is_on_boundary(best.point)
+  is_on_boundary = grid.is_on_boundary(best.point)
   Location {
     best,
-    is_doubtful,
-    is_speed_doubtful: speeds.is_range() and speeds.is_end(best.speed),
+    is_on_boundary,
+    has_end_speed: speeds.is_range() and speeds.is_end(best.speed),
     has_fewest_places: tremor.has_fewest_places(),
-    is_edge_close: not is_doubtful and does_edge_fit(tremor, grid, max_score),
+    is_edge_close: not is_on_boundary and does_edge_fit(tremor, grid, max_score),
     rival,
     farthest,
     slowest,

@@ -40,8 +40,8 @@ test "the fit is doubtful just when a point with the best score is on the bounda
   (tremor, grid) = model.small_world(seed)
   found = locate(tremor, grid, 1, 0)
   ties = model.points(grid).filter(point => model.score(tremor, point) == found.best.score)
-  expect found.is_doubtful == ties.any(point => grid.is_on_boundary(point))
-  expect found.is_doubtful == grid.is_on_boundary(found.best.point)
+  expect found.is_on_boundary == ties.any(point => grid.is_on_boundary(point))
+  expect found.is_on_boundary == grid.is_on_boundary(found.best.point)
 }
 
 type Steps = Int where 1 <= it <= 6
@@ -87,7 +87,7 @@ test "the farthest is the best of the most distant points within the margin" (
 test "if all of 300 million points fit, the farthest corner is found by scoring only a few" {
   found = locate(model.felt_at(county, source, 6000), region(100), 10_000, model.day_ms)
   expect found.farthest?.point == Point { east: -50_000, north: 50_000, depth: 30_000 }
-  expect not found.is_doubtful
+  expect not found.is_on_boundary
   expect OldModule.travel_times.calls.sum(call => call.args.sources.size) < 20_000
 }
 
@@ -110,7 +110,7 @@ test "of four corners that are equally far, the farthest is the one with the low
 test "a quake is found among 300 million points by scoring only a few" {
   found = locate(model.felt_at(county, source, 6000), region(100), 10_000, 50)
   expect found.best.point == source and found.best.score == 0
-  expect not found.is_doubtful and found.rival is none
+  expect not found.is_on_boundary and found.rival is none
   expect OldModule.travel_times.calls.size < 200
   expect OldModule.travel_times.calls.sum(call => call.args.sources.size) < 200
 }
@@ -147,7 +147,7 @@ test "a quake beyond any face of the grid is doubtful" {
     Point { ..source, depth: 0 },
     Point { ..source, depth: 35_000 },
   )
-  expect locate(model.felt_at(county, outside, 6000), region(250), 10_000, 50).is_doubtful
+  expect locate(model.felt_at(county, outside, 6000), region(250), 10_000, 50).is_on_boundary
 }
 
 test "schools along a straight road can't tell one side of it from the other" {
@@ -165,7 +165,7 @@ test "a tie on a far boundary is found, though a point inside fits as well" {
   tremor = model.felt_at(road, Point { east: 4000, north: 20_000, depth: 9000 }, 6000)
   north = each(Axis.covering(-20_000, 50_000, 1000), Axis.covering(-50_000, 20_000, 1000))
   found = locate(tremor, Grid { ..region(1000), north }, 10_000, 0)
-  expect found.best.score == 0 and found.is_doubtful
+  expect found.best.score == 0 and found.is_on_boundary
 }
 
 const five_to_seven = Axis { first: 5000, last: 7000, step: 100 }
@@ -178,7 +178,7 @@ test "a quake and its speed are found among 300 million points by scoring only a
   tremor = Survey(model.felt_at(county + [(9000, -2000)], source, 5300).stations, five_to_seven)
   found = locate(tremor, region(100), 10_000, 5)
   expect trial_of(found.best) == model.Trial { point: source, speed: 5300, score: 0 }
-  expect not found.is_doubtful and not found.is_speed_doubtful
+  expect not found.is_on_boundary and not found.has_end_speed
   expect OldModule.travel_times.calls.sum(call => call.args.sources.size) < 20_000
 }
 
@@ -190,8 +190,8 @@ test "ties go to the boundary, then to an end speed, and then to the slower" (se
     expect trials.has(best)
     expect trials.map(trial => trial.order(grid, tremor.speeds)).min()
       == best.order(grid, tremor.speeds)
-    expect found.is_doubtful == model.is_on_face(best.point, grid)
-    expect found.is_speed_doubtful == [tremor.speeds.first, tremor.speeds.last].has(best.speed)
+    expect found.is_on_boundary == model.is_on_face(best.point, grid)
+    expect found.has_end_speed == [tremor.speeds.first, tremor.speeds.last].has(best.speed)
   }
 }
 

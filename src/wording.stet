@@ -25,7 +25,7 @@ pub spec fn brief(
 ) -> [u8] {
   (time.format(first_arrival + Duration.from_ms(found.best.start)) + ": ")
     + place(speeds, found.best)
-    + for_range(speeds, " (" + km(found.slowest) + " to " + km(found.fastest) + ")")
+    + for_range(speeds, " (" + km_per_s(found.slowest) + " to " + km_per_s(found.fastest) + ")")
     + (", score " + signed_decimal(found.best.score) + " ms from " + decimal(schools) + " schools")
     + only_if(is_checked, ", checked")
     + warnings(speeds, found)
@@ -34,8 +34,8 @@ pub spec fn brief(
 
 // The line has each of the report's doubts, cautions and distant locations, and nothing else.
 pub spec fn warnings(speeds: Speeds, found: Location) -> [u8] {
-  only_if(found.is_doubtful, "; DOUBTFUL: the best fit is on the boundary of the grid")
-    + only_if(found.is_speed_doubtful, "; DOUBTFUL: the best speed is at an end of the range")
+  only_if(found.is_on_boundary, "; DOUBTFUL: the best fit is on the boundary of the grid")
+    + only_if(found.has_end_speed, "; DOUBTFUL: the best speed is at an end of the range")
     + only_if(found.has_fewest_places, "; " + only_places(speeds))
     + only_if(
       found.is_edge_close,
@@ -91,8 +91,10 @@ pub spec fn summary(first_arrival: Moment, grid: Grid, best: Fit) -> [u8] {
 }
 
 pub spec fn speed(speeds: Speeds, best: Fit) -> [u8] {
-  ("Speed     " + km(best.speed) + " km/s, the best of ")
-    + (km(speeds.first) + " to " + km(speeds.last) + " km/s, every " + km(speeds.step) + " km/s\n")
+  ("Speed     " + km_per_s(best.speed) + " km/s, the best of ") + (
+    km_per_s(speeds.first) + " to " + km_per_s(speeds.last) + " km/s, every "
+      + km_per_s(speeds.step) + " km/s\n"
+  )
 }
 
 // The doubts and then the cautions make one paragraph, which is left out if there are none.
@@ -104,8 +106,8 @@ pub spec fn doubts(speeds: Speeds, found: Location) -> [u8] {
   few = only_places(speeds)
     + ", so one wrong clock can move the best fit and leave its score low.\n"
   at_edge: [u8] = "CAUTION: a side or the bottom of the grid fits almost as well, so the quake may lie outside it.\n"
-  lines = only_if(found.is_doubtful, on_boundary)
-    + only_if(found.is_speed_doubtful, at_end)
+  lines = only_if(found.is_on_boundary, on_boundary)
+    + only_if(found.has_end_speed, at_end)
     + only_if(found.has_fewest_places, few)
     + only_if(found.is_edge_close, at_edge)
   only_if(lines != "", "\n" + lines)
@@ -134,12 +136,12 @@ pub spec fn farthest(speeds: Speeds, found: Location) -> [u8] {
 pub spec fn place(speeds: Speeds, other: Fit) -> [u8] {
   ("east " + km(other.point.east) + " km, north " + km(other.point.north) + " km")
     + (", depth " + km(other.point.depth) + " km")
-    + for_range(speeds, ", speed " + km(other.speed) + " km/s")
+    + for_range(speeds, ", speed " + km_per_s(other.speed) + " km/s")
 }
 
 pub spec fn other_speeds(found: Location) -> [u8] {
-  ("The slowest speed that fits almost as well is " + km(found.slowest) + " km/s")
-    + (", and the fastest is " + km(found.fastest) + " km/s.\n")
+  ("The slowest speed that fits almost as well is " + km_per_s(found.slowest) + " km/s")
+    + (", and the fastest is " + km_per_s(found.fastest) + " km/s.\n")
 }
 
 // Below the headings, each school has one row, with its name and then its own error.
@@ -160,13 +162,17 @@ pub spec fn signed(error: Int) -> [u8] {
   if error > 0 { "+" + decimal(error) } else { signed_decimal(error) }
 }
 
-// Kilometres to three places, less the zeros at the end.
-pub spec fn km(metres: Int) -> [u8] {
-  // Nothing else is left off, so no length is rounded.
-  claim any zeros in ["", "0", "00", ".000"] { result + zeros == fixed_point_text(metres, 3) }
+spec fn km(metres: Int) -> [u8] { thousandths(metres) }
 
-  whole = (if metres < 0 { "-" } else { "" }) + decimal(metres.abs() / 1000)
-  rest = metres.abs() % 1000
+spec fn km_per_s(metres_per_s: Int) -> [u8] { thousandths(metres_per_s) }
+
+// So many thousandths, to three places, less the zeros at the end.
+pub spec fn thousandths(count: Int) -> [u8] {
+  // Nothing else is left off, so no length or speed is rounded.
+  claim any zeros in ["", "0", "00", ".000"] { result + zeros == fixed_point_text(count, 3) }
+
+  whole = (if count < 0 { "-" } else { "" }) + decimal(count.abs() / 1000)
+  rest = count.abs() % 1000
   if rest == 0 { return whole }
   if rest % 100 == 0 { return whole + "." + zero_padded(rest / 100, 1) }
   if rest % 10 == 0 { return whole + "." + zero_padded(rest / 10, 2) }
