@@ -1,4 +1,7 @@
-// Puts a location into words.
+// Puts a location into words, as a report or as one line.
+//
+// Each is claimed to be exactly what wording.stet says. That would still hold if a warning were
+// dropped from both files, so each also has claims about its warnings that don't use wording.stet.
 import time
 import unicode
 import ./fit { Fit }
@@ -8,23 +11,9 @@ import ./search { Location }
 import ./survey { places_needed }
 import ./wording
 
-const doubt = """
-  DOUBTFUL: the best fit is on the boundary of the grid, so the quake may lie outside it.
-  """
-
-const speed_doubt = """
-  DOUBTFUL: the best speed is at an end of the range, so the true one may lie outside it.
-  """
-
-const edge_caution = """
-  CAUTION: a side or the bottom of the grid fits almost as well, so the quake may lie outside it.
-  """
-
 pub fn text(read: Readings, grid: Grid, found: Location) -> Text {
   require found.best.errors.size == read.schools.size
   proved require wording.can_show_start(read.first_arrival, found.best)
-  claim if found.is_on_boundary { result.contains(doubt) }
-  claim if found.has_end_speed { result.contains(speed_doubt) }
 
   // The library lines up the table's columns, and the proof takes that on trust.
   claim any unicode.format_table(rows, _) returned lines {
@@ -32,10 +21,13 @@ pub fn text(read: Readings, grid: Grid, found: Location) -> Text {
       and result == wording.findings(read.first_arrival, grid, read.tremor.speeds, found) + lines
   }
 
+  // It never makes a location look surer than it is.
+  claim has_warning_sentences(result, read.tremor.speeds, found)
+
   speeds = read.tremor.speeds
   var out = summary(read, grid, found.best)
   if speeds.is_range() { out.add(speed_line(speeds, found.best)) }
-  out.add(doubt_lines(speeds, found))
+  out.add(warning_lines(speeds, found))
   out.add("\n{rival_lines(speeds, found)}\n")
   if speeds.is_range() { out.add(other_speeds_line(found)) }
   out.add("\n")
@@ -54,9 +46,8 @@ pub fn brief(read: Readings, found: Location, is_checked: Bool) -> Text {
   claim result
     == wording.brief(read.first_arrival, read.tremor.speeds, found, read.schools.size, is_checked)
 
-  // However short it is, it never makes a location look surer than the report does.
-  claim if found.is_on_boundary or found.has_end_speed { result.contains("DOUBTFUL") }
-  claim if found.has_fewest_places or found.is_edge_close { result.contains("CAUTION") }
+  // However short it is, it never makes a location look surer than it is.
+  claim has_warning_labels(result, found)
   claim if found.rival is not none { result.contains("fits almost as well") }
 
   // It adds just one line to a log.
@@ -70,31 +61,71 @@ pub fn brief(read: Readings, found: Location, is_checked: Bool) -> Text {
 
   out.add(", score {found.best.score} ms from {read.schools.size} schools")
   if is_checked { out.add(", checked") }
-  out.add(warnings(speeds, found))
+  out.add(brief_warnings(speeds, found))
+  out.add(brief_rivals(speeds, found))
   prove not out.has('\n')
   out.add("\n")
   out
 }
 
-fn warnings(speeds: Speeds, found: Location) -> Text {
-  claim result == wording.warnings(speeds, found) and not result.has('\n')
-  claim if found.is_on_boundary or found.has_end_speed { result.starts_with("; DOUBTFUL") }
-  claim if found.has_fewest_places or found.is_edge_close { result.contains("CAUTION") }
+// A reason to distrust the best fit. The first two are doubts, and the others are cautions.
+type Warning = on_boundary | end_speed | fewest_places | side_or_bottom
+
+fn Warning.sentence(self, speeds: Speeds) -> Text {
+  match self {
+    :on_boundary =>
+      "DOUBTFUL: the best fit is on the boundary of the grid, so the quake may lie outside it."
+    :end_speed =>
+      "DOUBTFUL: the best speed is at an end of the range, so the true one may lie outside it."
+    :fewest_places => "CAUTION: only {places_needed(speeds)} places, "
+      + "so one wrong clock can move the best fit and leave its score low."
+    :side_or_bottom => "CAUTION: a side or the bottom of the grid fits almost as well, so the quake may lie outside it."
+  }
+}
+
+// The fit's warnings, in order, each as `write` puts it.
+fn warnings(found: Location, write: fn(Warning) -> Text) -> Text {
+  var out = ""
+  if found.is_on_boundary { out.add(write(:on_boundary)) }
+  if found.has_end_speed { out.add(write(:end_speed)) }
+  if found.has_fewest_places { out.add(write(:fewest_places)) }
+  if found.is_edge_close { out.add(write(:side_or_bottom)) }
+  out
+}
+
+// The report has them whole, in a paragraph of their own.
+fn warning_lines(speeds: Speeds, found: Location) -> Text {
+  claim result == wording.warning_lines(speeds, found)
+  claim has_warning_sentences(result, speeds, found)
+
+  lines = warnings(found, warning => "{warning.sentence(speeds)}\n")
+  if lines.is_empty() { "" } else { "\n{lines}" }
+}
+
+spec fn has_warning_sentences(out: [u8], speeds: Speeds, found: Location) -> Bool {
+  (if found.is_on_boundary { out.contains(Warning.on_boundary.sentence(speeds)) })
+    and (if found.has_end_speed { out.contains(Warning.end_speed.sentence(speeds)) })
+    and (if found.has_fewest_places { out.contains(Warning.fewest_places.sentence(speeds)) })
+    and (if found.is_edge_close { out.contains(Warning.side_or_bottom.sentence(speeds)) })
+}
+
+// The line has each of them up to its comma.
+fn brief_warnings(speeds: Speeds, found: Location) -> Text {
+  claim result == wording.brief_warnings(speeds, found) and not result.has('\n')
+  claim has_warning_labels(result, found)
+
+  warnings(found, warning => "; {warning.sentence(speeds).cut(',').0}")
+}
+
+spec fn has_warning_labels(out: [u8], found: Location) -> Bool {
+  (if found.is_on_boundary or found.has_end_speed { out.contains("DOUBTFUL") })
+    and (if found.has_fewest_places or found.is_edge_close { out.contains("CAUTION") })
+}
+
+fn brief_rivals(speeds: Speeds, found: Location) -> Text {
+  claim result == wording.brief_rivals(speeds, found) and not result.has('\n')
 
   var out = ""
-  if found.is_on_boundary {
-    out.add("; DOUBTFUL: the best fit is on the boundary of the grid")
-  }
-
-  if found.has_end_speed {
-    out.add("; DOUBTFUL: the best speed is at an end of the range")
-  }
-
-  if found.has_fewest_places { out.add("; {only_places(speeds)}") }
-  if found.is_edge_close {
-    out.add("; CAUTION: a side or the bottom of the grid fits almost as well")
-  }
-
   rival = found.rival else return out
   out.add("; a location {away(rival, found.best)} km away fits almost as well")
   out.add(in_brackets(speeds, rival))
@@ -129,29 +160,6 @@ fn speed_line(speeds: Speeds, best: Fit) -> Text {
   tried =
     "{km_per_s(speeds.first)} to {km_per_s(speeds.last)} km/s, every {km_per_s(speeds.step)} km/s"
   "Speed     {km_per_s(best.speed)} km/s, the best of {tried}\n"
-}
-
-fn doubt_lines(speeds: Speeds, found: Location) -> Text {
-  claim result == wording.doubts(speeds, found)
-  claim if found.is_on_boundary { result.contains(doubt) }
-  claim if found.has_end_speed { result.contains(speed_doubt) }
-
-  var lines = ""
-  if found.is_on_boundary { lines.add("{doubt}\n") }
-  if found.has_end_speed { lines.add("{speed_doubt}\n") }
-  if found.has_fewest_places {
-    lines.add("{only_places(speeds)}, ")
-    lines.add("so one wrong clock can move the best fit and leave its score low.\n")
-  }
-
-  if found.is_edge_close { lines.add("{edge_caution}\n") }
-  if lines.is_empty() { "" } else { "\n{lines}" }
-}
-
-fn only_places(speeds: Speeds) -> Text {
-  claim result == wording.only_places(speeds) and not result.has('\n')
-
-  "CAUTION: only {places_needed(speeds)} places"
 }
 
 fn rival_lines(speeds: Speeds, found: Location) -> Text {

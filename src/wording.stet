@@ -9,7 +9,7 @@ import ./search { Location }
 pub spec fn findings(first_arrival: Moment, grid: Grid, speeds: Speeds, found: Location) -> [u8] {
   summary(first_arrival, grid, found.best)
     + for_range(speeds, speed(speeds, found.best))
-    + doubts(speeds, found)
+    + warning_lines(speeds, found)
     + ("\n" + rival(speeds, found) + "\n")
     + for_range(speeds, other_speeds(found))
     + "\n"
@@ -28,23 +28,42 @@ pub spec fn brief(
     + for_range(speeds, " (" + km_per_s(found.slowest) + " to " + km_per_s(found.fastest) + ")")
     + (", score " + signed_decimal(found.best.score) + " ms from " + decimal(schools) + " schools")
     + only_if(is_checked, ", checked")
-    + warnings(speeds, found)
+    + brief_warnings(speeds, found)
+    + brief_rivals(speeds, found)
     + "\n"
 }
 
-// The line has each of the report's doubts, cautions and distant locations, and nothing else.
-pub spec fn warnings(speeds: Speeds, found: Location) -> [u8] {
-  only_if(found.is_on_boundary, "; DOUBTFUL: the best fit is on the boundary of the grid")
-    + only_if(found.has_end_speed, "; DOUBTFUL: the best speed is at an end of the range")
-    + only_if(found.has_fewest_places, "; " + only_places(speeds))
-    + only_if(
-      found.is_edge_close,
-      "; CAUTION: a side or the bottom of the grid fits almost as well",
-    )
-    + brief_rival(speeds, found)
+// The doubts and then the cautions, each as `write` puts it.
+spec fn warnings(speeds: Speeds, found: Location, write: fn([u8]) -> [u8]) -> [u8] {
+  on_boundary: [u8] =
+    "DOUBTFUL: the best fit is on the boundary of the grid, so the quake may lie outside it."
+  end_speed: [u8] =
+    "DOUBTFUL: the best speed is at an end of the range, so the true one may lie outside it."
+  fewest_places: [u8] = if speeds.first == speeds.last {
+    "CAUTION: only 4 places, so one wrong clock can move the best fit and leave its score low."
+  } else {
+    "CAUTION: only 5 places, so one wrong clock can move the best fit and leave its score low."
+  }
+
+  side_or_bottom: [u8] = "CAUTION: a side or the bottom of the grid fits almost as well, so the quake may lie outside it."
+  only_if(found.is_on_boundary, write(on_boundary))
+    + only_if(found.has_end_speed, write(end_speed))
+    + only_if(found.has_fewest_places, write(fewest_places))
+    + only_if(found.is_edge_close, write(side_or_bottom))
 }
 
-spec fn brief_rival(speeds: Speeds, found: Location) -> [u8] {
+// In the report they make one paragraph, which is left out if there are none.
+pub spec fn warning_lines(speeds: Speeds, found: Location) -> [u8] {
+  lines = warnings(speeds, found, warning => warning + "\n")
+  only_if(lines != "", "\n" + lines)
+}
+
+// The line has each of them up to its comma.
+pub spec fn brief_warnings(speeds: Speeds, found: Location) -> [u8] {
+  warnings(speeds, found, warning => "; " + warning.cut(',').0)
+}
+
+pub spec fn brief_rivals(speeds: Speeds, found: Location) -> [u8] {
   other = found.rival else return ""
   ("; a location " + km(square_metres(found.best.point, other.point).isqrt()) + " km away")
     + (" fits almost as well" + in_brackets(speeds, other))
@@ -91,30 +110,9 @@ pub spec fn summary(first_arrival: Moment, grid: Grid, best: Fit) -> [u8] {
 }
 
 pub spec fn speed(speeds: Speeds, best: Fit) -> [u8] {
-  ("Speed     " + km_per_s(best.speed) + " km/s, the best of ") + (
-    km_per_s(speeds.first) + " to " + km_per_s(speeds.last) + " km/s, every "
-      + km_per_s(speeds.step) + " km/s\n"
-  )
-}
-
-// The doubts and then the cautions make one paragraph, which is left out if there are none.
-pub spec fn doubts(speeds: Speeds, found: Location) -> [u8] {
-  on_boundary: [u8] =
-    "DOUBTFUL: the best fit is on the boundary of the grid, so the quake may lie outside it.\n"
-  at_end: [u8] =
-    "DOUBTFUL: the best speed is at an end of the range, so the true one may lie outside it.\n"
-  few = only_places(speeds)
-    + ", so one wrong clock can move the best fit and leave its score low.\n"
-  at_edge: [u8] = "CAUTION: a side or the bottom of the grid fits almost as well, so the quake may lie outside it.\n"
-  lines = only_if(found.is_on_boundary, on_boundary)
-    + only_if(found.has_end_speed, at_end)
-    + only_if(found.has_fewest_places, few)
-    + only_if(found.is_edge_close, at_edge)
-  only_if(lines != "", "\n" + lines)
-}
-
-pub spec fn only_places(speeds: Speeds) -> [u8] {
-  if speeds.first == speeds.last { "CAUTION: only 4 places" } else { "CAUTION: only 5 places" }
+  ("Speed     " + km_per_s(best.speed) + " km/s, the best of ")
+    + (km_per_s(speeds.first) + " to " + km_per_s(speeds.last) + " km/s")
+    + (", every " + km_per_s(speeds.step) + " km/s\n")
 }
 
 pub spec fn rival(speeds: Speeds, found: Location) -> [u8] {
