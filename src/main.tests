@@ -1,28 +1,30 @@
 // These tests run the real main on a simulated machine.
 import server/scenarios { CommandResult, run_command }
+import ./command/samples {
+  at_surface, coarse, county, exact, first_schools, header, seven_schools, slow_waves, with_notes,
+}
 import ./model
 import ./requests { two_tremors }
-
-const example: [u8] = embed "../examples/tremor.csv"
-const header = "school,east_km,north_km,arrival\n"
-
-// A quake 4 km below the first school, whose waves go 5 km to each of the others.
-const exact = """
-  school,east_km,north_km,arrival
-  A,0,0,2027-01-06T00:00:00.800Z
-  B,3,0,2027-01-06T00:00:01Z
-  C,-3,0,2027-01-06T00:00:01Z
-  D,0,3,2027-01-06T00:00:01Z
-  E,0,-3,2027-01-06T00:00:01Z
-  """
 
 fn with_tool(scene: fn()) {
   scenarios.run(main, autostart: false, files: [("exact.csv", exact)], scene)
 }
 
+fn expect_report(arguments: Str, input: Str, stdout: Str) {
+  expect run_command(arguments, input: input) == CommandResult { stdout }
+}
+
 fn expect_failure(arguments: Str, input: Str, exit_code: u8, message: Str) {
   expect run_command(arguments, input: input)
     == CommandResult { exit_code, stderr: "quake: {message}\n" }
+}
+
+// The old search's next calls give these scores, whatever they're asked.
+fn fake_old_scores(scores: [Int]) {
+  point = ground.Point { east: 0, north: 0, depth: 0 }
+  for score in scores {
+    OldModule.search.answer_next(old_module.OldFit { point, score })
+  }
 }
 
 test "a quake worked out by hand is found" with scenarios {
@@ -123,10 +125,6 @@ test "a rival is shown just when it's distant enough and within the margin" with
   })
 }
 
-fn expect_report(arguments: Str, input: Str, stdout: Str) {
-  expect run_command(arguments, input: input) == CommandResult { stdout }
-}
-
 const road = """
   school,east_km,north_km,arrival
   Ashford,0,0,2027-01-06T10:15:37.007Z
@@ -159,18 +157,6 @@ test "schools along a road are told that the quake may be on its other side" wit
 
       """)
   })
-}
-
-const coarse = "--east -10:30 --north -20:20 --depth 0:30 --step 2"
-
-// Five schools across a county, and how many seconds after 10:15 the tremor reached each.
-fn county(seconds: [Str]) -> Text {
-  schools = [
-    "Ashford,0,0", "Birchwood,31.2,4.5", "Cedar Lane,8,-28", "Dale,-15,12", "Elm Street,20,25",
-  ]
-  var rows: Text = header
-  for i, school in schools { rows.add("{school},2027-01-06T10:15:{seconds[i]}Z\n") }
-  rows
 }
 
 test "with no rival, nothing is said of a farthest point" with scenarios {
@@ -221,10 +207,11 @@ test "a rival that's also the farthest isn't named twice" with scenarios {
   })
 }
 
-test "the farthest may score exactly the margin" with scenarios {
+test "the farthest may score exactly the margin, and no more" with scenarios {
+  (margin, km_away, score, depth) = each((100, "12.328", 774, 22), (99, "10.392", 734, 20))
   with_tool(() => {
     input = county(["32.582", "35.547", "33.249", "35.222", "36.881"])
-    expect_report("{coarse} --margin 100", input, """
+    expect_report("{coarse} --margin {margin}", input, """
       Location  east 4 km, north -12 km
       Depth     10 km
       Began     2027-01-06T10:15:29.959Z
@@ -233,34 +220,8 @@ test "the farthest may score exactly the margin" with scenarios {
 
       A location 10 km away fits almost as well, with a score of 691 ms:
       east 4 km, north -12 km, depth 0 km
-      The farthest that fits almost as well is 12.328 km away, with a score of 774 ms:
-      east 2 km, north -14 km, depth 22 km
-
-      School      Timing error
-      Ashford           -64 ms
-      Birchwood         +30 ms
-      Cedar Lane        +76 ms
-      Dale             -104 ms
-      Elm Street          0 ms
-
-      """)
-  })
-}
-
-test "a point just past the margin isn't the farthest" with scenarios {
-  with_tool(() => {
-    input = county(["32.582", "35.547", "33.249", "35.222", "36.881"])
-    expect_report("{coarse} --margin 99", input, """
-      Location  east 4 km, north -12 km
-      Depth     10 km
-      Began     2027-01-06T10:15:29.959Z
-      Score     274 ms of timing error in all
-      Grid      east -10 to 30 km, north -20 to 20 km, depth 0 to 30 km, every 2 km
-
-      A location 10 km away fits almost as well, with a score of 691 ms:
-      east 4 km, north -12 km, depth 0 km
-      The farthest that fits almost as well is 10.392 km away, with a score of 734 ms:
-      east 2 km, north -14 km, depth 20 km
+      The farthest that fits almost as well is {km_away} km away, with a score of {score} ms:
+      east 2 km, north -14 km, depth {depth} km
 
       School      Timing error
       Ashford           -64 ms
@@ -301,8 +262,7 @@ test "a farthest point on the boundary doesn't make the fit doubtful" with scena
 
 test "the farthest is shown with a doubt, --distant and --check" with scenarios {
   with_tool(() => {
-    input = county(["33.235", "32.301", "35.305", "35.893", "33.998"])
-    expect_report("{coarse} --distant 5 --check", input, """
+    expect_report("{coarse} --distant 5 --check", at_surface, """
       Location  east 18 km, north 2 km
       Depth     0 km
       Began     2027-01-06T10:15:30.147Z
@@ -328,21 +288,6 @@ test "the farthest is shown with a doubt, --distant and --check" with scenarios 
       """)
   })
 }
-
-// A quake 12 km deep, with waves of 5.3 km/s.
-const slow_waves = """
-  school,east_km,north_km,arrival
-  Ashford Primary,0,0,2027-01-06T10:15:33.551Z
-  Birchwood High,31.2,4.5,2027-01-06T10:15:34.859Z
-  Cedar Lane,14,27.5,2027-01-06T10:15:37.088Z
-  Dale Academy,-22,12,2027-01-06T10:15:37.804Z
-  Elm Street,9.5,-34,2027-01-06T10:15:35.408Z
-  Fernhill,42,-21,2027-01-06T10:15:36.576Z
-  Glen Road,-15.5,-19,2027-01-06T10:15:36.020Z
-  Holly Park,16,-3,2027-01-06T10:15:32.584Z
-  """
-
-fn first_schools(count: Size) -> Text { slow_waves.lines().first_items(1 + count).join("\n") }
 
 test "a range finds the wave's speed as well as the place" with scenarios {
   with_tool(() => {
@@ -373,32 +318,36 @@ test "a range finds the wave's speed as well as the place" with scenarios {
 
 test "each distant location has its own speed" with scenarios {
   with_tool(() => {
-    expect_report("--speed 4.5:6.6 --speed-step 0.25 {coarse} --check", first_schools(5), """
-      Location  east 12 km, north -8 km
-      Depth     12 km
-      Began     2027-01-06T10:15:29.941Z
-      Score     63 ms of timing error in all
-      Grid      east -10 to 30 km, north -20 to 20 km, depth 0 to 30 km, every 2 km
-      Speed     5.25 km/s, the best of 4.5 to 6.5 km/s, every 0.25 km/s
+    expect_report(
+      "--speed 4.5:6.6 --speed-step 0.25 {coarse} --check",
+      first_schools(slow_waves, 5),
+      """
+        Location  east 12 km, north -8 km
+        Depth     12 km
+        Began     2027-01-06T10:15:29.941Z
+        Score     63 ms of timing error in all
+        Grid      east -10 to 30 km, north -20 to 20 km, depth 0 to 30 km, every 2 km
+        Speed     5.25 km/s, the best of 4.5 to 6.5 km/s, every 0.25 km/s
 
-      CAUTION: only 5 places, so one wrong clock can move the best fit and leave its score low.
+        CAUTION: only 5 places, so one wrong clock can move the best fit and leave its score low.
 
-      A location 10 km away fits almost as well, with a score of 147 ms:
-      east 12 km, north -8 km, depth 22 km, speed 4.5 km/s
-      The farthest that fits almost as well is 12 km away, with a score of 246 ms:
-      east 12 km, north -8 km, depth 0 km, speed 5.75 km/s
-      The slowest speed that fits almost as well is 4.5 km/s, and the fastest is 6 km/s.
+        A location 10 km away fits almost as well, with a score of 147 ms:
+        east 12 km, north -8 km, depth 22 km, speed 4.5 km/s
+        The farthest that fits almost as well is 12 km away, with a score of 246 ms:
+        east 12 km, north -8 km, depth 0 km, speed 5.75 km/s
+        The slowest speed that fits almost as well is 4.5 km/s, and the fastest is 6 km/s.
 
-      School           Timing error
-      Ashford Primary        +37 ms
-      Birchwood High          -8 ms
-      Cedar Lane               0 ms
-      Dale Academy           +10 ms
-      Elm Street              -8 ms
+        School           Timing error
+        Ashford Primary        +37 ms
+        Birchwood High          -8 ms
+        Cedar Lane               0 ms
+        Dale Academy           +10 ms
+        Elm Street              -8 ms
 
-      The old search, which tried every point, has the same best score.
+        The old search, which tried every point, has the same best score.
 
-      """)
+        """,
+    )
   })
 }
 
@@ -503,7 +452,7 @@ test "if every speed ties, the slowest is shown with both doubts" with scenarios
 
 test "a range with just one speed says nothing of speed, and needs four places" with scenarios {
   with_tool(() => {
-    expect_report("--speed 5.3:5.35 {coarse}", first_schools(4), """
+    expect_report("--speed 5.3:5.35 {coarse}", first_schools(slow_waves, 4), """
       Location  east 12 km, north -8 km
       Depth     12 km
       Began     2027-01-06T10:15:30.012Z
@@ -526,7 +475,7 @@ test "a range with just one speed says nothing of speed, and needs four places" 
 
 test "a range is refused with fewer than five places" with scenarios {
   with_tool(() => {
-    input = "{first_schools(4)}\nAshford Annexe,0,0,2027-01-06T10:15:33.551Z\n"
+    input = "{first_schools(slow_waves, 4)}\nAshford Annexe,0,0,2027-01-06T10:15:33.551Z\n"
     expect_failure("--speed 5:7", input, 1, "too few stations: 4 of the 5 different places needed")
     expect_failure("--speed 5:7", header, 1, "too few stations: 0 of the 5 different places needed")
   })
@@ -536,7 +485,7 @@ test "--brief prints one line in place of the report, as the help shows" with sc
   line =
     "2027-01-06T10:15:30.013Z: east 12.5 km, north -7.5 km, depth 9 km, score 437 ms from 7 schools"
   with_tool(() => {
-    scenarios.write_file("tremor.csv", example)
+    scenarios.write_file("tremor.csv", seven_schools)
     arguments = "tremor.csv --brief --east 0:25 --north -20:5 --depth 0:25 --step 0.5"
     expect_report(arguments, "", "{line}\n")
     expect run_command("--help").stdout.contains(line)
@@ -586,7 +535,7 @@ test "--brief still warns of a doubt and of distant locations" with scenarios {
   with_tool(() => {
     expect_report(
       "--brief {coarse} --distant 5 --check",
-      county(["33.235", "32.301", "35.305", "35.893", "33.998"]),
+      at_surface,
       "2027-01-06T10:15:30.147Z: east 18 km, north 2 km, depth 0 km, score 271 ms from 5 schools, checked"
         + "; DOUBTFUL: the best fit is on the boundary of the grid"
         + "; a location 6 km away fits almost as well (east 18 km, north 2 km, depth 6 km, score 326 ms)"
@@ -596,23 +545,17 @@ test "--brief still warns of a doubt and of distant locations" with scenarios {
 }
 
 test "a refusal, an error or a failed check prints no line" with scenarios {
-  three = """
-    school,east_km,north_km,arrival
-    Ashford Primary,0,0,2027-01-06T10:15:32.868Z
-    Birchwood High,31.2,4.5,2027-01-06T10:15:34.022Z
-    Cedar Lane,-6.8,27.9,2027-01-06T10:15:36.896Z
-    """
+  three = first_schools(seven_schools, 3)
   with_tool(() => {
     expect_failure("--brief", three, 1, "too few stations: 3 of the 4 different places needed")
     expect_failure(
       "--brief",
-      "{three}\nDale Academy,-21.4,-12.6,2027-01-06T10:15:35.913Z\nElm Street,9.7,-33.1,soon\n",
+      "{first_schools(seven_schools, 4)}\nElm Street,9.7,-33.1,soon\n",
       2,
       "arrival: must be a date and time, such as 2026-01-02T03:04:05Z, on line 6",
     )
 
-    point = ground.Point { east: 0, north: 0, depth: 0 }
-    OldModule.search.answer_next(old_module.OldFit { point, score: 7 })
+    fake_old_scores([7])
     expect_failure("--brief --speed 5 --check", exact, 4, "the old search scores 7 ms, not 0 ms")
   })
 }
@@ -624,15 +567,14 @@ test "the old search only runs for --check, which reports whether it agrees" wit
     expect run_command("exact.csv --speed 5 --step 2 --check").stdout
       == "{plain}\nThe old search, which tried every point, has the same best score.\n"
 
-    point = ground.Point { east: 0, north: 0, depth: 0 }
-    OldModule.search.answer_next(old_module.OldFit { point, score: 7 })
+    fake_old_scores([7])
     expect_failure("exact.csv --speed 5 --check", "", 4, "the old search scores 7 ms, not 0 ms")
   })
 }
 
 test "too few stations get a refusal and no location" with scenarios {
   with_tool(() => {
-    three = exact.lines().first_items(4).join("\n")
+    three = first_schools(exact, 3)
     refusal = "too few stations: 3 of the 4 different places needed"
     expect_failure("", three, 1, refusal)
     expect_failure("", "{three}\nNext door,0,0,2027-01-06T00:00:01Z", 1, refusal)
@@ -764,17 +706,13 @@ test "--check compares the lowest of the old search's scores at every speed" wit
     expect run_command(arguments).stdout.ends_with("has the same best score.\n")
     expect OldModule.search.calls.map(call => Int(call.args.speed)) == [4900, 5000, 5100]
 
-    point = ground.Point { east: 0, north: 0, depth: 0 }
-    for score in [9, 7, 8] {
-      OldModule.search.answer_next(old_module.OldFit { point, score })
-    }
-
+    fake_old_scores([9, 7, 8])
     expect_failure(arguments, "", 4, "the old search scores 7 ms, not 0 ms")
   })
 }
 
 test "damaged input gets a report or a message" (position: u16, new_byte: u8?) with scenarios {
-  var input = copy example
+  var input = copy seven_schools.bytes
   index = Int(position) % input.size
   if new_byte is some(byte) { input[index] = byte } else { input.truncate(index) }
   with_tool(() => {
@@ -786,40 +724,32 @@ test "damaged input gets a report or a message" (position: u16, new_byte: u8?) w
   })
 }
 
-fn seven_schools() -> Text { example.utf8_lossy() }
-
 test "a file with an aftershock's rows added is refused" with scenarios {
-  aftershock = seven_schools().trim_prefix(header).replace("T10:15", "T10:25")
+  aftershock = seven_schools.trim_prefix(header).replace("T10:15", "T10:25")
   with_tool(() => {
     message = two_tremors("Ashford Primary", "Ashford Primary")
-    expect_failure(each(coarse, ""), seven_schools() + aftershock, 2, message)
+    expect_failure(each(coarse, ""), seven_schools + aftershock, 2, message)
   })
 }
 
 test "any two rows at a place are compared, and before the places are counted" with scenarios {
+  elsewhere = seven_schools.lines()[2..4]
   input = """
     school,east_km,north_km,arrival
     Hall,0,0,2027-01-06T10:15:38.000Z
-    Birchwood High,31.2,4.5,2027-01-06T10:15:34.022Z
+    {elsewhere[0]}
     Lab,0.000,0,2027-01-06T10:15:42.869Z
-    Cedar Lane,-6.8,27.9,2027-01-06T10:15:36.896Z
+    {elsewhere[1]}
     Library,0,0.0,2027-01-06T10:15:32.868Z
     """
   with_tool(() => expect_failure("--brief", input, 2, two_tremors("Library", "Lab")))
 }
 
 test "exactly 10 seconds at one place is accepted, and so is a lone wrong clock" with scenarios {
-  input = """
-    school,east_km,north_km,arrival,note
-    Ashford Primary,0,0,2027-01-06T10:15:32.868Z,"felt, ""strongly\"""
-    Birchwood High,31.2,4.5,2027-01-06 11:15:34.022 +01:00,
-    Cedar Lane,-6.8,27.9,2027-01-06T10:15:36.896Z,
-    Dale Academy,-21.4,-12.6,2027-01-06T10:15:35.913Z,
-    Elm Street,9.7,-33.1,2027-01-06T10:15:34.530Z,
-    Fernhill,16.5,-10.2,2027-01-06T10:15:31.740Z,
-    Glen Road,28.4,-24,2027-01-06T11:15:34.476Z,
-    Ashford Annex,0,0,2027-01-06T10:15:42.868Z,
-    """
+  rows = "{seven_schools}Ashford Annex,0,0,2027-01-06T10:15:42.868Z"
+    .replace("T10:15:34.022Z", " 11:15:34.022 +01:00")  // This is the same time as before.
+    .replace("T10:15:34.476Z", "T11:15:34.476Z")        // This is an hour late.
+  input = with_notes(rows, [`"felt, ""strongly"""`, "", "", "", "", "", "", ""])
   with_tool(() => {
     expect_report(coarse, input, """
       Location  east 12 km, north -8 km
@@ -844,14 +774,8 @@ test "exactly 10 seconds at one place is accepted, and so is a lone wrong clock"
   })
 }
 
-fn with_notes(notes: [Str]) -> Text {
-  var sheet = ""
-  for i, line in seven_schools().lines() { sheet.add("{line},{notes[i]}\n") }
-  sheet
-}
-
 test "ditto marks in a column of notes are refused" with scenarios {
-  input = with_notes(["note", "felt", `"`, `"`, `"`, `"`, `"`, `"`])
+  input = with_notes(seven_schools, ["felt", `"`, `"`, `"`, `"`, `"`, `"`])
   message = "a quote (\") opens a cell that runs over more than one line, on line 3"
   with_tool(() => expect_failure(each("", "--brief"), input, 2, message))
 }
@@ -895,7 +819,7 @@ test "four places get a caution, since they can't show up a bad clock" with scen
 }
 
 test "a space among a time's digits is refused as other bad times are" with scenarios {
-  input = seven_schools().replace("34.022Z", each("34. 22Z", "34.022 0100Z", "soon"))
+  input = seven_schools.replace("34.022Z", each("34. 22Z", "34.022 0100Z", "soon"))
   message = "arrival: must be a date and time, such as 2026-01-02T03:04:05Z, on line 3"
   with_tool(() => expect_failure("", input, 2, message))
 }
