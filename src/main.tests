@@ -6,21 +6,21 @@ import ./command/samples {
 import ./model
 import ./requests { two_tremors }
 
-fn with_tool(scene: fn()) {
+pub fn with_tool(scene: fn()) {
   scenarios.run(main, autostart: false, files: [("exact.csv", exact)], scene)
 }
 
-fn expect_report(arguments: Str, input: Str, stdout: Str) {
+pub fn expect_report(arguments: Str, input: Str, stdout: Str) {
   expect run_command(arguments, input: input) == CommandResult { stdout }
 }
 
-fn expect_failure(arguments: Str, input: Str, exit_code: u8, message: Str) {
+pub fn expect_failure(arguments: Str, input: Str, exit_code: u8, message: Str) {
   expect run_command(arguments, input: input)
     == CommandResult { exit_code, stderr: "quake: {message}\n" }
 }
 
 // The old search's next calls give these scores, whatever they're asked.
-fn fake_old_scores(scores: [Int]) {
+pub fn fake_old_scores(scores: [Int]) {
   point = ground.Point { east: 0, north: 0, depth: 0 }
   for score in scores {
     OldModule.search.answer_next(old_module.OldFit { point, score })
@@ -92,24 +92,6 @@ test "--brief says what the full report does, or fails as it does" (seed: u64) w
     } else {
       expect ran == full
     }
-  })
-}
-
-test "the options choose the grid, and a fit on its boundary is doubtful" with scenarios {
-  with_tool(() => {
-    out = run_command("exact.csv --speed 5 --east -2:2.5 --north -3:1 --depth 1:4 --step 1").stdout
-    expect out.contains("east -2 to 2 km, north -3 to 1 km, depth 1 to 4 km, every 1 km")
-    expect out.contains("Depth     4 km") and out.contains("DOUBTFUL")
-  })
-}
-
-test "an axis that isn't chosen follows the schools in its own direction" with scenarios {
-  with_tool(() => {
-    input = "{exact}\nF,10.2,-20.5,2027-01-06T00:00:04Z"
-    expect run_command("--step 1 --east 0:1", input: input).stdout
-      .contains("east 0 to 1 km, north -71 to 53 km")
-    expect run_command("--step 1 --north 0:1", input: input).stdout
-      .contains("east -53 to 61 km, north 0 to 1 km")
   })
 }
 
@@ -473,14 +455,6 @@ test "a range with just one speed says nothing of speed, and needs four places" 
   })
 }
 
-test "a range is refused with fewer than five places" with scenarios {
-  with_tool(() => {
-    input = "{first_schools(slow_waves, 4)}\nAshford Annexe,0,0,2027-01-06T10:15:33.551Z\n"
-    expect_failure("--speed 5:7", input, 1, "too few stations: 4 of the 5 different places needed")
-    expect_failure("--speed 5:7", header, 1, "too few stations: 0 of the 5 different places needed")
-  })
-}
-
 test "--brief prints one line in place of the report, as the help shows" with scenarios {
   line =
     "2027-01-06T10:15:30.013Z: east 12.5 km, north -7.5 km, depth 9 km, score 437 ms from 7 schools"
@@ -572,134 +546,6 @@ test "the old search only runs for --check, which reports whether it agrees" wit
   })
 }
 
-test "too few stations get a refusal and no location" with scenarios {
-  with_tool(() => {
-    three = first_schools(exact, 3)
-    refusal = "too few stations: 3 of the 4 different places needed"
-    expect_failure("", three, 1, refusal)
-    expect_failure("", "{three}\nNext door,0,0,2027-01-06T00:00:01Z", 1, refusal)
-    expect_failure("", header, 1, "too few stations: 0 of the 4 different places needed")
-  })
-}
-
-test "bad input is explained" with scenarios {
-  with_tool(() => {
-    expect_failure("nope", "", 2, `"nope": no such file or folder`)
-    scenarios.write_file("latin1.csv", concat([
-      exact,
-      "\n",
-      [0xc9],
-      "cole,9,9,2027-01-06T00:00:01Z",
-    ]))
-    expect_failure("latin1.csv", "", 2, "the input isn't UTF-8")
-    expect_failure("", "", 2, "school: there's no column with this name, on line 1")
-    expect_failure(
-      "",
-      "{header}A,10001,0,2027-01-06T00:00:01Z",
-      2,
-      "east_km: must be from -10000 to 10000 km, on line 2",
-    )
-    expect_failure(
-      "",
-      "{exact}\nF,9,9,2028-01-06T00:00:01Z",
-      2,
-      "the arrival at F is more than a day after the one at A",
-    )
-    expect_failure("--depth -1:4", exact, 2, "--depth: can't start above the ground (see --help)")
-    expect_failure("--speed 0", exact, 2, "--speed: must be from 0.1 to 20 km/s (see --help)")
-    expect_failure(
-      "--step 0",
-      exact,
-      2,
-      "--step: must be above 0, and at most 10000 km (see --help)",
-    )
-  })
-}
-
-test "a quake whose start can't be written as a date is refused" with scenarios {
-  input = each(
-    exact.replace("2027-01-06", "0000-01-01"),
-    exact.replace("2027-01-06T00", "9999-12-31T23").replace("Z", "-08:00"),
-  )
-  with_tool(() => {
-    message = "arrival: must be in the years 1 to 9999 in UTC, on line 2"
-    expect_failure("--speed 1 --east 0:0 --north 0:0 --depth 4:4", input, 2, message)
-  })
-}
-
-test "one enormous name is refused, since every row would be padded to its width" with scenarios {
-  with_tool(() => {
-    input = "{exact}\n{"x".repeat(50_000)},9,9,2027-01-06T00:00:01Z"
-    expect_failure("--step 5", input, 2, "school: must be at most 500 characters, on line 7")
-  })
-}
-
-type Repeats = Int where 0 <= it <= 5000
-
-test "the output stays in proportion to the input" (letter: Char, repeats: Repeats) with scenarios {
-  name = "{letter}".replace(`"`, `""`).repeat(repeats)
-  input = "{exact}\n\"{name}\"{",9,9,2027-01-06T00:00Z\n".repeat(100)}"
-  with_tool(() => {
-    ran = run_command("--step 200", input: input)
-    expect ran.stdout.size + ran.stderr.size <= 50 * input.size
-    if name.has('\n') or name.has('\r') {
-      expect ran.exit_code == 2 and ran.stderr.contains("more than one line, on line 7")
-    } else if repeats <= 500 {
-      expect ran.exit_code == 0
-    }
-  })
-}
-
-test "an option is accepted at its limit, and refused just past it" with scenarios {
-  with_tool(() => {
-    for (option, limit, past) in [
-      ("--speed", "0.1", "0.099"),
-      ("--speed", "20", "20.001"),
-      ("--speed", "6.001", "6.0001"),
-      ("--speed", "0.1:1", "0.099:1"),
-      ("--speed", "19:20", "19:20.001"),
-      ("--speed", "6:6", "6:5.999"),
-      ("--speed", "6:6.001", "6:6.0001"),
-      ("--speed-step", "0.001", "0"),
-      ("--speed-step", "20", "20.001"),
-      ("--east", "-10000:-10000", "-10000.001:-10000"),
-      ("--north", "10000:10000", "10000:10000.001"),
-      ("--depth", "0:0", "-0.001:0"),
-      ("--depth", "10000:10000", "10000:10000.001"),
-      ("--step", "0.001", "0.0005"),
-      ("--step", "10000", "10000.001"),
-      ("--distant", "0.001", "0"),
-      ("--distant", "10000", "10000.001"),
-      ("--margin", "0", "-1"),
-      ("--margin", "86400000", "86400001"),
-    ] {
-      one_point = "exact.csv --east 0:0 --north 0:0 --depth 4:4"
-      expect run_command("{one_point} {option} {limit}").exit_code == 0
-      refused = run_command("{one_point} {option} {past}")
-      expect refused.exit_code == 2 and refused.stdout == ""
-      expect refused.stderr.starts_with("quake: {option}")
-    }
-  })
-}
-
-test "a range has at most 200 speeds, and a bad one is explained" with scenarios {
-  with_tool(() => {
-    one_point = "exact.csv --east 0:0 --north 0:0 --depth 4:4"
-    expect run_command("{one_point} --speed 0.1:20").stdout
-      .contains("Speed     5 km/s, the best of 0.1 to 20 km/s, every 0.1 km/s")
-    expect run_command("{one_point} --speed 5:6.999 --speed-step 0.01").stdout
-      .contains("Speed     5 km/s, the best of 5 to 6.99 km/s, every 0.01 km/s")
-
-    too_many = "--speed and --speed-step must give at most 200 speeds (see --help)"
-    expect_failure("--speed 5:7 --speed-step 0.01", header, 2, too_many)
-    expect_failure("--speed 7:5", exact, 2, "--speed: HIGH can't be below LOW (see --help)")
-    misfit = "--speed has to be a number with at most 3 decimal places, or two as LOW:HIGH"
-    for speed in ["5:", ":7", "5:6:7", "fast"] {
-      expect_failure("--speed {speed}", exact, 2, "{misfit} (see --help)")
-    }
-  })
-}
-
 test "--check compares the lowest of the old search's scores at every speed" with scenarios {
   with_tool(() => {
     arguments = "exact.csv --speed 4.9:5.15 --east 0:0 --north 0:0 --check"
@@ -709,75 +555,6 @@ test "--check compares the lowest of the old search's scores at every speed" wit
     fake_old_scores([9, 7, 8])
     expect_failure(arguments, "", 4, "the old search scores 7 ms, not 0 ms")
   })
-}
-
-test "damaged input gets a report or a message" (position: u16, new_byte: u8?) with scenarios {
-  var input = copy seven_schools.bytes
-  index = Int(position) % input.size
-  if new_byte is some(byte) { input[index] = byte } else { input.truncate(index) }
-  with_tool(() => {
-    scenarios.write_file("damaged.csv", input)
-    ran = run_command("damaged.csv --step 5")
-    expect ran.exit_code <= 2
-    expect (ran.exit_code == 0) == ran.stdout.starts_with("Location")
-    expect (ran.exit_code == 0) == ran.stderr.is_empty()
-  })
-}
-
-test "a file with an aftershock's rows added is refused" with scenarios {
-  aftershock = seven_schools.trim_prefix(header).replace("T10:15", "T10:25")
-  with_tool(() => {
-    message = two_tremors("Ashford Primary", "Ashford Primary")
-    expect_failure(each(coarse, ""), seven_schools + aftershock, 2, message)
-  })
-}
-
-test "any two rows at a place are compared, and before the places are counted" with scenarios {
-  elsewhere = seven_schools.lines()[2..4]
-  input = """
-    school,east_km,north_km,arrival
-    Hall,0,0,2027-01-06T10:15:38.000Z
-    {elsewhere[0]}
-    Lab,0.000,0,2027-01-06T10:15:42.869Z
-    {elsewhere[1]}
-    Library,0,0.0,2027-01-06T10:15:32.868Z
-    """
-  with_tool(() => expect_failure("--brief", input, 2, two_tremors("Library", "Lab")))
-}
-
-test "exactly 10 seconds at one place is accepted, and so is a lone wrong clock" with scenarios {
-  rows = "{seven_schools}Ashford Annex,0,0,2027-01-06T10:15:42.868Z"
-    .replace("T10:15:34.022Z", " 11:15:34.022 +01:00")  // This is the same time as before.
-    .replace("T10:15:34.476Z", "T11:15:34.476Z")        // This is an hour late.
-  input = with_notes(rows, [`"felt, ""strongly"""`, "", "", "", "", "", "", ""])
-  with_tool(() => {
-    expect_report(coarse, input, """
-      Location  east 12 km, north -8 km
-      Depth     8 km
-      Began     2027-01-06T10:15:30.138Z
-      Score     3610624 ms of timing error in all
-      Grid      east -10 to 30 km, north -20 to 20 km, depth 0 to 30 km, every 2 km
-
-      No distant point of the grid fits almost as well.
-
-      School           Timing error
-      Ashford Primary        -18 ms
-      Birchwood High        -160 ms
-      Cedar Lane            -126 ms
-      Dale Academy             0 ms
-      Elm Street             -15 ms
-      Fernhill               +29 ms
-      Glen Road         +3600294 ms
-      Ashford Annex        +9982 ms
-
-      """)
-  })
-}
-
-test "ditto marks in a column of notes are refused" with scenarios {
-  input = with_notes(seven_schools, ["felt", `"`, `"`, `"`, `"`, `"`, `"`])
-  message = "a quote (\") opens a cell that runs over more than one line, on line 3"
-  with_tool(() => expect_failure(each("", "--brief"), input, 2, message))
 }
 
 // The quake is at east -17, north 7 and 10 km deep, but A's clock is 5 seconds late.
@@ -816,12 +593,6 @@ test "four places get a caution, since they can't show up a bad clock" with scen
         + "; CAUTION: only 4 places\n",
     )
   })
-}
-
-test "a space among a time's digits is refused as other bad times are" with scenarios {
-  input = seven_schools.replace("34.022Z", each("34. 22Z", "34.022 0100Z", "soon"))
-  message = "arrival: must be a date and time, such as 2026-01-02T03:04:05Z, on line 3"
-  with_tool(() => expect_failure("", input, 2, message))
 }
 
 // The quake is 55 km deep, and the point below the best fit scores only 2 ms worse.
