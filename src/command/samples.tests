@@ -32,6 +32,17 @@ pub const at_surface: Text = county(["33.235", "32.301", "35.305", "35.893", "33
 
 pub const coarse = "--east -10:30 --north -20:20 --depth 0:30 --step 2"
 
+// The quake is at east -17, north 7 and 10 km deep, but A's clock is 5 seconds late.
+pub const late_clock = """
+  school,east_km,north_km,arrival
+  A,-33,7,2027-01-06T10:15:38.144Z
+  B,-8,33,2027-01-06T10:15:34.879Z
+  C,9,2,2027-01-06T10:15:34.716Z
+  D,35,-17,2027-01-06T10:15:39.689Z
+  """
+
+pub const around_late_clock = "--east -25:15 --north 0:35 --depth 0:20"
+
 pub fn first_schools(file: Str, count: Size) -> Text {
   file.lines().first_items(1 + count).join("\n")
 }
