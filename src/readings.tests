@@ -1,8 +1,10 @@
 import time
 import ./model
 
+const header = "school,east_km,north_km,arrival"
+
 const three_schools = """
-  school,east_km,north_km,arrival
+  {header}
   Ash,0,0,2027-01-06T00:00:00.250Z
   "Birch, Upper", 1.5 , -2.25 , 2027-01-05T23:59:59.9Z
   Cedar,10000,0.001,2027-01-06T01:00:01+01:00
@@ -43,22 +45,17 @@ test "a line of spaces is refused, and so are two columns with one name" {
     kind: :wrong_cell_count,
   }
 
-  expect rows_of("school,east_km,north_km,arrival,note,note\n") fails csv.ParseError {
-    line: 1,
-    kind: :duplicate_column,
-  }
+  expect rows_of("{header},note,note\n") fails csv.ParseError { line: 1, kind: :duplicate_column }
 }
 
 test "a leap second is read as the second after it" {
-  rows = rows_of("school,east_km,north_km,arrival\nAsh,0,0,2016-12-31T23:59:60.5Z")
+  rows = rows_of("{header}\nAsh,0,0,2016-12-31T23:59:60.5Z")
   expect time.format(rows[0].arrival) == "2017-01-01T00:00:00.500Z"
 }
 
 test "too few schools are refused" {
   expect parse(three_schools, model.only(6000)) fails survey.TooFewStations { places: 3 }
-  expect parse("school,east_km,north_km,arrival\n", model.only(6000)) fails survey.TooFewStations {
-    places: 0,
-  }
+  expect parse("{header}\n", model.only(6000)) fails survey.TooFewStations { places: 0 }
 }
 
 test "a bad cell is refused with its line and column" {
@@ -99,9 +96,8 @@ test "an arrival can be at either end of the years 1 to 9999, and no further" {
     ("0001-01-01T00:00:00.000Z", "0000-12-31T23:59:59.999999Z"),
     ("9999-12-31T23:59:59.999Z", "9999-12-31T23:00:00-01:00"),
   )
-  header = "school,east_km,north_km,arrival\n"
-  expect time.format(rows_of("{header}Ash,0,0,{limit}")[0].arrival) == limit
-  expect rows_of("{header}Ash,0,0,{past}") fails csv.RecordError { column: "arrival", .. }
+  expect time.format(rows_of("{header}\nAsh,0,0,{limit}")[0].arrival) == limit
+  expect rows_of("{header}\nAsh,0,0,{past}") fails csv.RecordError { column: "arrival", .. }
 }
 
 test "a name can have 500 characters in any script, and no more" {
@@ -147,12 +143,7 @@ test "every line of a sheet is a row, or the sheet is refused" (
   ending = each("\n", "\r\n")
   var sheet = "", typed = List<Typed>()
   for i, (name, note) in lines {
-    rest = if i == 0 {
-      "school,east_km,north_km,arrival"
-    } else {
-      "{name.text},{i},0,2027-01-06T00:00Z"
-    }
-
+    rest: Text = if i == 0 { header } else { "{name.text},{i},0,2027-01-06T00:00Z" }
     sheet.add(
       if is_note_first { "{note.text},{rest}{ending}" } else { "{rest},{note.text}{ending}" }
     )
@@ -171,7 +162,7 @@ test "a cell over two lines is refused with its first, wherever it is and howeve
   ending = each("\n", "\r\n")
   inside = each("\n", "\r\n", "\r")
   sheet = [
-    ["school", "east_km", "north_km", "arrival", "note"],
+    header.split(',').list() + ["note"],
     ["Ash", "0", "0", "2027-01-06T00:00Z", "felt"],
     ["", "", "", "", ""],
   ]
@@ -189,22 +180,24 @@ test "a cell over two lines is refused with its first, wherever it is and howeve
 }
 
 test "a ditto mark's line is given, even if the quote that ends its cell is misplaced" {
-  header = "school,east_km,north_km,arrival,note"
   row = "Ash,0,0,2027-01-06T00:00Z"
-  expect rows_of("{header}\n{row},\"\n{row},\n{row},\"felt\"\n") fails CellOverLines { line: 2 }
-  expect rows_of("{header}\n{row},\"\n{row},\n") fails csv.ParseError {
+  expect rows_of("{header},note\n{row},\"\n{row},\n{row},\"felt\"\n") fails CellOverLines {
+    line: 2,
+  }
+
+  expect rows_of("{header},note\n{row},\"\n{row},\n") fails csv.ParseError {
     line: 2,
     kind: :unclosed_quote,
   }
 
-  expect rows_of("{header}\n{row},5\" tall\n{row},\"\n") fails csv.ParseError {
+  expect rows_of("{header},note\n{row},5\" tall\n{row},\"\n") fails csv.ParseError {
     line: 2,
     kind: :bare_quote,
   }
 }
 
 fn arrival_ms(cell: Str) -> Int? {
-  rows = rows_of("school,east_km,north_km,arrival\nAsh,0,0,{cell}") catch _ { return none }
+  rows = rows_of("{header}\nAsh,0,0,{cell}") catch _ { return none }
   rows[0].arrival.ms()
 }
 

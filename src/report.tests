@@ -18,6 +18,18 @@ const alone = Location {
   fastest: 6000,
 }
 
+const rival = Fit { ..best, point: Point { ..place, north: -20_000 }, speed: 5250, score: 130 }
+
+// A fit in a range of speeds, with both doubts and both distant locations.
+const unsure = Location {
+  ..alone,
+  is_on_boundary: true,
+  has_end_speed: true,
+  rival,
+  farthest: Fit { ..best, point: Point { ..place, north: -30_000 }, speed: 5750, score: 140 },
+  slowest: 5000,
+}
+
 fn readings_of(schools: [Text], speeds: Speeds) -> Readings {
   stations = model.felt_at([(0, 0), (1, 0), (2, 0), (3, 0), (4, 0)], place, 6000).stations
   Readings {
@@ -53,7 +65,6 @@ test "a report gives the location, the depth and each school's error" {
 }
 
 test "a doubt and a rival are both shown" {
-  rival = Fit { ..best, point: Point { ..place, north: -20_000 }, score: 130 }
   expect report_of(Location { ..alone, is_on_boundary: true, rival }).contains("""
 
     DOUBTFUL: the best fit is on the boundary of the grid, so the quake may lie outside it.
@@ -66,7 +77,6 @@ test "a doubt and a rival are both shown" {
 }
 
 test "the farthest goes below the rival, even if it's less than a metre farther" {
-  rival = Fit { ..best, point: Point { ..place, north: -20_000 }, score: 130 }
   farthest = Fit { ..best, point: Point { ..rival.point, east: -1250 }, score: 140 }
   expect report_of(Location { ..alone, rival, farthest }).contains("""
     A location 40 km away fits almost as well, with a score of 130 ms:
@@ -79,18 +89,7 @@ test "the farthest goes below the rival, even if it's less than a metre farther"
 }
 
 test "a range adds the speed, its own doubt, each location's speed and the other speeds" {
-  rival = Fit { ..best, point: Point { ..place, north: -20_000 }, speed: 5250, score: 130 }
-  farthest = Fit { ..best, point: Point { ..place, north: -30_000 }, speed: 5750, score: 140 }
-  found = Location {
-    ..alone,
-    is_on_boundary: true,
-    has_end_speed: true,
-    rival,
-    farthest,
-    slowest: 5000,
-  }
-
-  expect report_of(found, speeds: Axis.covering(4500, 6000, 250)).contains("""
+  expect report_of(unsure, speeds: Axis.covering(4500, 6000, 250)).contains("""
     every 0.5 km
     Speed     6 km/s, the best of 4.5 to 6 km/s, every 0.25 km/s
 
@@ -155,25 +154,13 @@ test "the line ends with any doubt or distant location" {
   expect brief(read, Location { ..alone, is_on_boundary: true }, false)
     == "{plain}; DOUBTFUL: the best fit is on the boundary of the grid\n"
 
-  rival = Fit { ..best, point: Point { ..place, north: -20_000 }, score: 130 }
   expect brief(read, Location { ..alone, rival }, false)
     == "{plain}; a location 40 km away fits almost as well"
       + " (east -1.5 km, north -20 km, depth 9.001 km, score 130 ms)\n"
 }
 
 test "all of the warnings follow the check, on the same line" {
-  rival = Fit { ..best, point: Point { ..place, north: -20_000 }, speed: 5250, score: 130 }
-  farthest = Fit { ..best, point: Point { ..place, north: -30_000 }, speed: 5750, score: 140 }
-  found = Location {
-    ..alone,
-    is_on_boundary: true,
-    has_end_speed: true,
-    rival,
-    farthest,
-    slowest: 5000,
-  }
-
-  expect brief(readings_of(names, Axis.covering(4500, 6000, 250)), found, true)
+  expect brief(readings_of(names, Axis.covering(4500, 6000, 250)), unsure, true)
     == "{line_start}, speed 6 km/s (5 to 6), score 127 ms from 4 schools, checked"
       + "; DOUBTFUL: the best fit is on the boundary of the grid"
       + "; DOUBTFUL: the best speed is at an end of the range"
