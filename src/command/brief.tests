@@ -2,8 +2,8 @@
 import server/scenarios { run_command }
 import ../main { expect_failure, expect_report, fake_old_scores, with_tool }
 import ./samples {
-  around_late_clock, at_surface, coarse, exact, first_schools, late_clock, seven_schools,
-  slow_waves,
+  around_late_clock, at_surface, coarse, exact, felt_again, first_schools, late_clock,
+  seven_schools, slow_waves,
 }
 
 test "--brief prints one line in place of the report, as the help shows" with scenarios {
@@ -100,6 +100,20 @@ test "--brief gives both cautions, between the doubts and the distant locations"
         + "; CAUTION: a side or the bottom of the grid fits almost as well"
         + "; a location 10 km away fits almost as well (east 12 km, north -8 km, depth 2 km, speed 6 km/s, score 264 ms)"
         + "; the farthest is 12 km away (east 12 km, north -8 km, depth 0 km, speed 6 km/s, score 266 ms)\n",
+    )
+  })
+}
+
+test "--brief gives both doubts, after the check and before a caution" with scenarios {
+  with_tool(() => {
+    expect_report(
+      "--brief --speed 5.6:6 --speed-step 0.2 --east -10:10 --north -20:20 --depth 0:30 --step 2 --check",
+      felt_again(["33.534", "34.878", "37.960", "36.757", "35.277"]),
+      "2027-01-06T10:15:30.633Z: east 10 km, north -8 km, depth 10 km, speed 5.6 km/s (5.6 to 6), score 890 ms from 5 schools, checked"
+        + "; DOUBTFUL: the best fit is on the boundary of the grid"
+        + "; DOUBTFUL: the best speed is at an end of the range"
+        + "; CAUTION: only 5 places"
+        + "; a location 10 km away fits almost as well (east 10 km, north -8 km, depth 0 km, speed 6 km/s, score 997 ms)\n",
     )
   })
 }

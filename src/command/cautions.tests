@@ -1,7 +1,7 @@
 // The cautions, for quakes that would otherwise be misplaced with no warning.
 import server/scenarios
 import ../main { expect_report, with_tool }
-import ./samples { around_late_clock, late_clock }
+import ./samples { around_late_clock, felt_again, late_clock }
 
 test "four places get a caution, since they can't show up a bad clock" with scenarios {
   with_tool(() => {
@@ -60,5 +60,40 @@ test "a quake below the grid gets a caution, though its best fit is inside" with
       G             +10 ms
 
       """)
+  })
+}
+
+test "a side gets a caution when it's within the margin, and not just past it" with scenarios {
+  (margin, caution) = each(
+    (
+      148,
+      "CAUTION: a side or the bottom of the grid fits almost as well, so the quake may lie outside it.\n\n",
+    ),
+    (147, ""),
+  )
+  input = felt_again(["32.482", "33.892", "36.770", "35.654", "34.240", "31.079"])
+  with_tool(() => {
+    expect_report(
+      "--east -10:14 --north -20:20 --depth 0:30 --step 2 --margin {margin}",
+      input,
+      """
+        Location  east 12 km, north -8 km
+        Depth     4 km
+        Began     2027-01-06T10:15:29.996Z
+        Score     64 ms of timing error in all
+        Grid      east -10 to 14 km, north -20 to 20 km, depth 0 to 30 km, every 2 km
+
+        {caution}No distant point of the grid fits almost as well.
+
+        School           Timing error
+        Ashford Primary         -8 ms
+        Birchwood High         +20 ms
+        Cedar Lane             -12 ms
+        Dale Academy             0 ms
+        Elm Street              -9 ms
+        Fernhill               +15 ms
+
+        """,
+    )
   })
 }

@@ -2,7 +2,12 @@
 import server/scenarios { run_command }
 import ../main { expect_failure, expect_report, with_tool }
 import ../requests { two_tremors }
-import ./samples { coarse, exact, first_schools, header, seven_schools, slow_waves, with_notes }
+import ./samples {
+  coarse, exact, felt_again, first_schools, header, seven_schools, slow_waves, with_notes,
+}
+
+const six_schools: Text = felt_again(["32.321", "34.668", "34.925", "35.697", "36.514", "33.569"])
+const bad_time = "arrival: must be a date and time, such as 2026-01-02T03:04:05Z, on line 3"
 
 test "too few stations get a refusal and no location" with scenarios {
   with_tool(() => {
@@ -61,8 +66,12 @@ test "a quake whose start can't be written as a date is refused" with scenarios 
 
 test "a space among a time's digits is refused as other bad times are" with scenarios {
   input = seven_schools.replace("34.022Z", each("34. 22Z", "34.022 0100Z", "soon"))
-  message = "arrival: must be a date and time, such as 2026-01-02T03:04:05Z, on line 3"
-  with_tool(() => expect_failure("", input, 2, message))
+  with_tool(() => expect_failure("", input, 2, bad_time))
+}
+
+test "PM is refused, even where a zone's name would be ignored" with scenarios {
+  input = six_schools.replace("T10:15:34.668Z", " 02:15:34.022 +0100  PM")
+  with_tool(() => expect_failure("", input, 2, bad_time))
 }
 
 test "one enormous name is refused, since every row would be padded to its width" with scenarios {
@@ -92,6 +101,23 @@ test "ditto marks in a column of notes are refused" with scenarios {
   input = with_notes(seven_schools, ["felt", `"`, `"`, `"`, `"`, `"`, `"`])
   message = "a quote (\") opens a cell that runs over more than one line, on line 3"
   with_tool(() => expect_failure(each("", "--brief"), input, 2, message))
+}
+
+test "a lone CR in a note is refused as a line break" with scenarios {
+  input = with_notes(six_schools, ["", "", "\"felt\rstrongly\"", "", "", ""])
+  message = "a quote (\") opens a cell that runs over more than one line, on line 4"
+  with_tool(() => expect_failure("", input, 2, message))
+}
+
+test "a row that's days late has a wrong date, or at a shared place another tremor" with scenarios {
+  with_tool(() => {
+    input = six_schools.replace("06T10:15:33.569Z", "08T10:15:33.569Z")
+    message = "the arrival at Fernhill is more than a day after the one at Ashford Primary"
+    expect_failure("", input, 2, message)
+
+    with_annex = "{six_schools}Ashford Annex,0,0,2027-01-08T10:15:32.000Z\n"
+    expect_failure("", with_annex, 2, two_tremors("Ashford Primary", "Ashford Annex"))
+  })
 }
 
 test "a file with an aftershock's rows added is refused" with scenarios {

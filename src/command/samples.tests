@@ -47,6 +47,16 @@ pub fn first_schools(file: Str, count: Size) -> Text {
   file.lines().first_items(1 + count).join("\n")
 }
 
+// The first few of the seven schools, and how many seconds after 10:15 another tremor reached each.
+pub fn felt_again(seconds: [Str]) -> Text {
+  var rows: Text = header
+  for i, arrival in seconds {
+    rows.add("{seven_schools.lines()[i + 1].cut_last(':').0}:{arrival}Z\n")
+  }
+
+  rows
+}
+
 // Adds a column, which has one of the notes for each school.
 pub fn with_notes(file: Str, notes: [Str]) -> Text {
   var sheet = ""
