@@ -6,6 +6,7 @@ import csv
 import io
 import system
 import ./area { Span, SpeedSpan }
+import ./csv_cells
 import ./geometry
 import ./ground { Grid, Speed, Speeds }
 import ./old_module { OldModule }
@@ -115,7 +116,7 @@ fn read_input(options: Options) -> Readings {
         exit: :bad_input,
         message: "the arrival at {apart.later} is more than a day after the one at {apart.first}",
       }
-      readings.CellOverLines(cell) => Failure {
+      csv_cells.CellOverLines(cell) => Failure {
         exit: :bad_input,
         message: "a quote (\") opens a cell that runs over more than one line, on line {cell.line}",
       }

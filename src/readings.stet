@@ -1,8 +1,9 @@
 // Reads the file in which the schools pool their arrival times.
 import csv
-import system { no_limit }
+import ./csv_cells { CellOverLines }
 import ./ground { Point, Speeds }
 import ./survey { Arrival, Station, Survey }
+import ./time_spelling { TypedRow }
 
 pub type Km = Decimal(3)
 
@@ -23,27 +24,6 @@ pub data Row { school: School, east_km: MapKm, north_km: MapKm, arrival: FeltAt 
 
 Row is csv.Csv
 
-// A row's arrival as it was typed. The message is the library's for any other bad time.
-data TypedRow { arrival: TypedTime }
-
-type TypedTime = Text
-  where not has_stray_space(it), "must be a date and time, such as 2026-01-02T03:04:05Z"
-
-TypedRow is csv.Csv
-
-const clock_chars = ascii_set("0123456789:. ")
-
-// Whether a space could get this time misread. The library drops one from anywhere in the time of
-// day, so `34. 22` is 34.220. It also ignores a zone's name, which a space can make of AM or PM.
-fn has_stray_space(time: Str) -> Bool {
-  (before, some(after)) = time.cut(':') else return false
-  zone_at = after.skip(0, clock_chars)
-  name = after[zone_at..].cut(' ').1 else ""
-  before.last_bytes(2).has(' ')
-    or after[..zone_at].trim_end().has(' ')
-    or name.replace(" ", "").lower_ascii() is "am" | "pm"
-}
-
 // `schools` has the name of each station, and the stations' arrivals count from `first_arrival`.
 pub data Readings { schools: List<Text>, first_arrival: Moment, tremor: Survey }
 
@@ -55,65 +35,25 @@ pub data TwoTremors { first: Text, later: Text }
 
 pub const max_seconds_at_a_place = 10
 
-// The cells of the header and of each row, by the CSV library's definition.
-spec fn cells_in(text: [u8]) -> List<List<List<u8>>> {
-  csv.table_of(csv.without_bom(text, true), ',')
-}
-
-spec fn has_cell_over_lines(table: [List<List<u8>>]) -> Bool {
-  any cells in table {
-    any cell in cells { cell.has('\n') or cell.has('\r') }
-  }
-}
-
-spec fn is_csv(text: [u8]) -> Bool { csv.is_table(text, ',', no_limit) }
-
-// `line` is where the cell starts.
-pub data CellOverLines { line: Int }
-
-// CSV takes everything from one quote to the next for a cell, even if that's other schools' rows.
-fn check_cells(text: Str) {
-  claim if is_csv(csv.without_bom(text, true)) { fails == has_cell_over_lines(cells_in(text)) }
-
-  var reader = csv.reader(text, ',')
-  loop {
-    invariant reader.names.size == 0 and reader.separator_byte() == ',' and not reader.is_exact()
-    invariant not reader.has_failed() and reader.max_cells == no_limit
-    invariant if is_csv(csv.without_bom(text, true)) { is_csv(reader.remaining()) }
-    invariant has_cell_over_lines(cells_in(text))
-      == has_cell_over_lines(csv.table_of(reader.remaining(), ','))
-
-    // A row only goes on to a later line inside a cell. Any other fault is left to `csv.decode`.
-    has_row = reader.next() catch e {
-      if e.line > reader.line { fail CellOverLines { line: reader.line } }
-      return
-    }
-
-    if not has_row { return }
-    if reader.row.any(cell => cell.has('\n') or cell.has('\r')) {
-      fail CellOverLines { line: reader.line }
-    }
-  }
-}
-
-// Which rows a text has. This is the CSV library's work, and the proofs take it on trust.
+// The CSV library turns the text into rows, and the proofs take that on trust. It would lose or
+// misread some rows without a word, so those are checked for here.
 pub fn rows_of(text: Str) -> List<Row> {
   // The other claims start from these rows, so none may be dropped or changed here.
   claim before csv.decode<Row>(given, _, _) { given == text }
   claim if succeeds {
     csv.decode<Row> returned (result)
   } else {
-    csv.decode<Row> failed _ or check_cells(text) failed _ or csv.decode<TypedRow> failed _
+    csv.decode<Row> failed _ or csv_cells.check(text) failed _ or csv.decode<TypedRow> failed _
   }
 
-  // No cell has swallowed a line, and every time has been looked at for stray spaces.
-  claim if succeeds { not has_cell_over_lines(cells_in(text)) }
+  // No cell has swallowed a line, and every time's spelling has been checked.
+  claim if succeeds { not csv_cells.has_cell_over_lines(csv_cells.cells_in(text)) }
   claim if succeeds { csv.decode<TypedRow>(text) returned _ }
 
-  check_cells(text)
+  csv_cells.check(text)
   options = csv.RecordOptions { trim_cells: true }
   rows = csv.decode<Row>(text, ',', options)
-  _ = csv.decode<TypedRow>(text, ',', options)
+  time_spelling.check(text, options)
   rows
 }
 

@@ -1,7 +1,7 @@
 import time
 import ./model
 
-const header = "school,east_km,north_km,arrival"
+pub const header = "school,east_km,north_km,arrival"
 
 const three_schools = """
   {header}
@@ -123,149 +123,4 @@ test "rows at one place can be 10 seconds apart, counted in whole milliseconds, 
 test "a school's name doesn't make a place, and nor does being a metre away" {
   place = each("0.001,0", "0,0.001")
   expect with_row("Ash,{place},2027-01-06T00:10:00Z").schools.size == 4
-}
-
-// What may be typed in a cell, and whether it's a whole cell by itself.
-table Typed | text: Str           | is_whole: Bool {
-  empty     | ""                  | true
-  word      | "felt"              | true
-  quoted    | `"felt, ""a lot"""` | true
-  ditto     | `"`                 | false
-  opened    | `"felt`             | false
-  closed    | `felt"`             | false
-}
-
-// The header and each row have a name and a note, in the first column or the last.
-test "every line of a sheet is a row, or the sheet is refused" (
-  lines: [(Typed, Typed); 4],
-  is_note_first: Bool,
-) {
-  ending = each("\n", "\r\n")
-  var sheet = "", typed = List<Typed>()
-  for i, (name, note) in lines {
-    rest: Text = if i == 0 { header } else { "{name.text},{i},0,2027-01-06T00:00Z" }
-    sheet.add(
-      if is_note_first { "{note.text},{rest}{ending}" } else { "{rest},{note.text}{ending}" }
-    )
-    typed.extend(if i == 0 { [note, note] } else { [name, note] })
-  }
-
-  rows = rows_of(sheet) catch _ {
-    expect typed.any(cell => not cell.is_whole)
-    return
-  }
-
-  expect rows.map(row => row.east_km.units) == [1000, 2000, 3000]
-}
-
-test "a cell over two lines is refused with its first, wherever it is and however lines end" {
-  ending = each("\n", "\r\n")
-  inside = each("\n", "\r\n", "\r")
-  sheet = [
-    header.split(',').list() + ["note"],
-    ["Ash", "0", "0", "2027-01-06T00:00Z", "felt"],
-    ["", "", "", "", ""],
-  ]
-  row = each(0..3)
-  column = each(0..5)
-  var text = "\u{feff}"
-  for i, cells in sheet {
-    for j, cell in cells {
-      text.add(if (i, j) == (row, column) { "\"{cell}{inside}\"" } else { "\"{cell}\"" })
-      text.add(if j < 4 { "," } else { ending.repeat(2) })
-    }
-  }
-
-  expect rows_of(text) fails CellOverLines { line: 1 + 2 * row }
-}
-
-test "a ditto mark's line is given, even if the quote that ends its cell is misplaced" {
-  row = "Ash,0,0,2027-01-06T00:00Z"
-  expect rows_of("{header},note\n{row},\"\n{row},\n{row},\"felt\"\n") fails CellOverLines {
-    line: 2,
-  }
-
-  expect rows_of("{header},note\n{row},\"\n{row},\n") fails csv.ParseError {
-    line: 2,
-    kind: :unclosed_quote,
-  }
-
-  expect rows_of("{header},note\n{row},5\" tall\n{row},\"\n") fails csv.ParseError {
-    line: 2,
-    kind: :bare_quote,
-  }
-}
-
-fn arrival_ms(cell: Str) -> Int? {
-  rows = rows_of("{header}\nAsh,0,0,{cell}") catch _ { return none }
-  rows[0].arrival.ms()
-}
-
-// The parts of a time as it may be written, and what it means.
-data Spelling { date: Str, time_of_day: Str, zone: Str, meaning: Str }
-
-fn spellings() -> List<Spelling> {
-  [
-    ("2027-01-06T", "10:15", "Z", "2027-01-06T10:15:00Z"),
-    ("2027-01-06T", "10:15:34", "-08", "2027-01-06T18:15:34Z"),
-    ("2027-01-06T", "10:15:34.022", "Z", "2027-01-06T10:15:34.022Z"),
-    ("2027-01-06t", "10:15:34.022", "z[Europe/London]", "2027-01-06T10:15:34.022Z"),
-    ("2027-01-06 ", "10:15:34.022", "+05:45", "2027-01-06T04:30:34.022Z"),
-    ("2027-01-06 ", "10:15:34.0221", "UTC", "2027-01-06T10:15:34.022Z"),
-    ("2027-01-06 ", "10:15:34.022", "+0100 CET", "2027-01-06T09:15:34.022Z"),
-    ("+002027-01-06T", "10:15:34.022", "Z", "2027-01-06T10:15:34.022Z"),
-  ].map(((date, time_of_day, zone, meaning)) => Spelling { date, time_of_day, zone, meaning })
-}
-
-// The text with a space added before any one of its characters, or in place of one.
-fn spaced(text: Str) -> List<Text> {
-  var all = List<Text>()
-  for at in 0..text.size {
-    for kept in [text.size - at, text.size - at - 1] {
-      all.push("{text.first_bytes(at)} {text.last_bytes(kept)}")
-    }
-  }
-
-  all
-}
-
-test "a time with stray spaces is refused, or still means what it did" {
-  Spelling { date, time_of_day, zone, meaning } = each(spellings())
-  meant = time.parse(meaning)?.ms()
-  expect arrival_ms("{date}{time_of_day}{zone}") == meant
-
-  // A space in place of the last digit is one before the zone, after a shorter fraction.
-  shorter = arrival_ms("{date}{time_of_day.first_bytes(time_of_day.size - 1)}{zone}")
-  for cell in spaced("{date}{time_of_day}{zone}").flat_map(once => [once] + spaced(once)) {
-    read = arrival_ms(cell) else continue
-    expect read == meant or (read == shorter and not cell.contains(time_of_day))
-  }
-}
-
-test "any space within the time of day is refused" {
-  Spelling { date, time_of_day, zone, .. } = each(spellings())
-  gap = each("", " ")
-  for damaged in spaced(time_of_day).filter(damaged => damaged.trim().has(' ')) {
-    expect arrival_ms("{date}{damaged}{gap}{zone}") is none
-  }
-}
-
-test "spaces between the date, the time of day and the zone are accepted" {
-  cell = each(
-    "2027-01-06 10:15:34.022Z",
-    "2027-01-06  10:15:34.022Z",
-    "2027-01-06T 10:15:34.022Z",
-    "2027-01-06T10:15:34.022 Z",
-    "2027-01-06 10:15:34.022 UTC",
-    "2027-01-06 11:15:34.022 +01:00",
-    "2027-01-06 11:15:34.022 +0100 CET",
-    " 2027-01-06 13:15:34.022 +0300  +03\t",
-  )
-  expect arrival_ms(cell) == time.parse("2027-01-06T10:15:34.022Z")?.ms()
-}
-
-test "no space gets an afternoon read as a morning, or midnight as noon" {
-  for cell in spaced(each("2027-01-06 02:15:34 +0100 PM", "2027-01-06 12:15:34 +0100 am")) {
-    expect arrival_ms(cell) is none
-  }
 }
