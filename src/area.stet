@@ -1,7 +1,7 @@
 // Chooses the grid and the speeds to search.
+import ./csv_rows { Km, MapKm }
 import ./geometry { steps_through }
 import ./ground { Axis, Metres, Step, max_metres }
-import ./readings { Km, MapKm }
 
 // How far the grid reaches beyond the outermost schools, unless the user says.
 const border_metres = 50_000

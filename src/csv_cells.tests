@@ -1,4 +1,4 @@
-import ./readings { header, rows_of }
+import ./csv_rows { header, rows_of }
 
 // What may be typed in a cell, and whether it's a whole cell by itself.
 table Typed | text: Str           | is_whole: Bool {

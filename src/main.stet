@@ -7,10 +7,11 @@ import io
 import system
 import ./area { Span, SpeedSpan }
 import ./csv_cells
+import ./csv_rows { Km }
 import ./geometry
 import ./ground { Grid, Speed, Speeds }
 import ./old_module { OldModule }
-import ./readings { Km, Readings }
+import ./readings { Readings }
 import ./report
 import ./search { Margin }
 import ./survey { Survey }

@@ -1,28 +1,9 @@
-// Reads the file in which the schools pool their arrival times.
+// Makes the stations to search from the rows of the schools' file.
 import csv
 import ./csv_cells { CellOverLines }
+import ./csv_rows { Row, rows_of }
 import ./ground { Point, Speeds }
 import ./survey { Arrival, Station, Survey }
-import ./time_spelling { TypedRow }
-
-pub type Km = Decimal(3)
-
-// The code and its claims both take a Km's `units` to be metres.
-claim every length: Km { (length == 1) == (length.units == 1000) }
-
-pub type MapKm = Km where -10_000 <= it <= 10_000, "must be from -10000 to 10000 km"
-
-// A date can only be written in the years 0 to 9999, and a quake may begin days before it's felt.
-pub type FeltAt = Moment
-  where -62_135_596_800_000 <= it.ms() < 253_402_300_800_000,
-    "must be in the years 1 to 9999 in UTC"
-
-// The report pads every name to the longest, so one without a limit could make it enormous.
-pub type School = Text where it.char_count() <= 500, "must be at most 500 characters"
-
-pub data Row { school: School, east_km: MapKm, north_km: MapKm, arrival: FeltAt }
-
-Row is csv.Csv
 
 // `schools` has the name of each station, and the stations' arrivals count from `first_arrival`.
 pub data Readings { schools: List<Text>, first_arrival: Moment, tremor: Survey }
@@ -35,28 +16,6 @@ pub data TwoTremors { first: Text, later: Text }
 
 pub const max_seconds_at_a_place = 10
 
-// The CSV library turns the text into rows, and the proofs take that on trust. It would lose or
-// misread some rows without a word, so those are checked for here.
-pub fn rows_of(text: Str) -> List<Row> {
-  // The other claims start from these rows, so none may be dropped or changed here.
-  claim before csv.decode<Row>(given, _, _) { given == text }
-  claim if succeeds {
-    csv.decode<Row> returned (result)
-  } else {
-    csv.decode<Row> failed _ or csv_cells.check(text) failed _ or csv.decode<TypedRow> failed _
-  }
-
-  // No cell has swallowed a line, and every time's spelling has been checked.
-  claim if succeeds { not csv_cells.has_cell_over_lines(csv_cells.cells_in(text)) }
-  claim if succeeds { csv.decode<TypedRow>(text) returned _ }
-
-  csv_cells.check(text)
-  options = csv.RecordOptions { trim_cells: true }
-  rows = csv.decode<Row>(text, ',', options)
-  time_spelling.check(text, options)
-  rows
-}
-
 // There's a station for each row, in order, with that row's name, place and time.
 pub spec fn Readings.are_from(self, rows: [Row]) -> Bool {
   @schools == rows.map(row => row.school)
@@ -65,10 +24,6 @@ pub spec fn Readings.are_from(self, rows: [Row]) -> Bool {
     and every i, row in rows {
       @first_arrival.ms() + @tremor.stations[i].arrival == row.arrival.ms()
     }
-}
-
-spec fn Row.place(self) -> Point {
-  Point { east: @east_km.units, north: @north_km.units, depth: 0 }
 }
 
 pub spec fn place_count(rows: [Row]) -> Int { SpecSet.of(rows.map(row => row.place())).size() }
@@ -102,7 +57,7 @@ fn check_one_tremor(rows: [Row]) {
   }
 
   // Which row is the earliest at each place.
-  var earliest = Map<(Km, Km), Size>()
+  var earliest = Map<(csv_rows.Km, csv_rows.Km), Size>()
   for at, row in rows {
     invariant every place, i in earliest { i < at and place == (rows[i].east_km, rows[i].north_km) }
     invariant every i in 0..at {

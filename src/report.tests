@@ -1,5 +1,5 @@
+import ./csv_rows { Km }
 import ./model
-import ./readings { Km }
 import ./survey { Survey }
 
 const place = Point { east: -1500, north: 20_000, depth: 9001 }

@@ -1,5 +1,5 @@
 import time
-import ./readings { header, rows_of }
+import ./csv_rows { header, rows_of }
 
 fn arrival_ms(cell: Str) -> Int? {
   rows = rows_of("{header}\nAsh,0,0,{cell}") catch _ { return none }
