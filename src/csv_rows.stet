@@ -23,7 +23,14 @@ pub data Row { school: School, east_km: MapKm, north_km: MapKm, arrival: FeltAt 
 
 Row is csv.Csv
 
+// What the claims mean by a row's place. The code uses `point`, which is proved to agree.
 pub spec fn Row.place(self) -> Point {
+  Point { east: @east_km.units, north: @north_km.units, depth: 0 }
+}
+
+pub fn Row.point(self) -> Point {
+  claim result == @place()
+
   Point { east: @east_km.units, north: @north_km.units, depth: 0 }
 }
 

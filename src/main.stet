@@ -6,6 +6,7 @@ import csv
 import io
 import system
 import ./area { Span, SpeedSpan }
+import ./arrivals
 import ./csv_cells
 import ./csv_rows { Km }
 import ./geometry
@@ -108,12 +109,12 @@ fn read_input(options: Options) -> Readings {
         exit: :refused,
         message: "too few stations: {few.places} of the {survey.places_needed(options.speeds())} different places needed",
       }
-      readings.TwoTremors(two) => Failure {
+      arrivals.TwoTremors(two) => Failure {
         exit: :bad_input,
-        message: "the arrival at {two.later} is more than {readings.max_seconds_at_a_place} seconds after the one at {two.first}, "
+        message: "the arrival at {two.later} is more than {arrivals.max_seconds_at_a_place} seconds after the one at {two.first}, "
           + "in the same place, so the file may hold two tremors or a wrong clock",
       }
-      readings.TooFarApart(apart) => Failure {
+      arrivals.OverADayApart(apart) => Failure {
         exit: :bad_input,
         message: "the arrival at {apart.later} is more than a day after the one at {apart.first}",
       }
