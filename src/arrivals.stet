@@ -3,10 +3,17 @@ import ./csv_rows { Row }
 import ./ground { Point }
 import ./survey { max_arrival_ms }
 
-pub const max_seconds_at_a_place = 10
+const max_seconds_at_a_place = 10
 
 // These schools are in the same place, so one tremor would have reached them together.
 pub data TwoTremors { first: Text, later: Text }
+
+pub TwoTremors is Shown {
+  fn text(self) -> Text {
+    "the arrival at {@later} is more than {max_seconds_at_a_place} seconds after the one at {@first}, "
+      + "in the same place, so the file may hold two tremors or a wrong clock"
+  }
+}
 
 spec fn are_two_tremors(early: Row, late: Row) -> Bool {
   early.place() == late.place() and late.arrival.ms() - early.arrival.ms() > 10_000
@@ -51,6 +58,12 @@ pub fn check_one_tremor(rows: [Row]) {
 
 // Either school may have the wrong date.
 pub data OverADayApart { first: Text, later: Text }
+
+pub OverADayApart is Shown {
+  fn text(self) -> Text {
+    "the arrival at {@later} is more than a day after the one at {@first}"
+  }
+}
 
 pub spec fn are_within_a_day(rows: [Row]) -> Bool {
   every early in rows {

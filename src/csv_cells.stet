@@ -6,6 +6,12 @@ import system { no_limit }
 // `line` is where the cell starts.
 pub data CellOverLines { line: Int }
 
+pub CellOverLines is Shown {
+  fn text(self) -> Text {
+    "a quote (\") opens a cell that runs over more than one line, on line {@line}"
+  }
+}
+
 // The cells of the header and of each row, by the CSV library's definition.
 pub spec fn cells_in(text: [u8]) -> List<List<List<u8>>> {
   csv.table_of(csv.without_bom(text, true), ',')

@@ -2,12 +2,9 @@
 //
 // Reads the schools' arrival times, locates the quake and prints a report.
 import cli
-import csv
 import io
 import system
 import ./area { Span, SpeedSpan }
-import ./arrivals
-import ./csv_cells
 import ./csv_rows { Km }
 import ./geometry
 import ./ground { Grid, Speed, Speeds }
@@ -104,27 +101,8 @@ fn read_input(options: Options) -> Readings {
 
   text = bytes.utf8() else fail Failure { exit: :bad_input, message: "the input isn't UTF-8" }
   readings.parse(text, options.speeds()) catch e {
-    fail match e {
-      survey.TooFewStations(few) => Failure {
-        exit: :refused,
-        message: "too few stations: {few.places} of the {survey.places_needed(options.speeds())} different places needed",
-      }
-      arrivals.TwoTremors(two) => Failure {
-        exit: :bad_input,
-        message: "the arrival at {two.later} is more than {arrivals.max_seconds_at_a_place} seconds after the one at {two.first}, "
-          + "in the same place, so the file may hold two tremors or a wrong clock",
-      }
-      arrivals.OverADayApart(apart) => Failure {
-        exit: :bad_input,
-        message: "the arrival at {apart.later} is more than a day after the one at {apart.first}",
-      }
-      csv_cells.CellOverLines(cell) => Failure {
-        exit: :bad_input,
-        message: "a quote (\") opens a cell that runs over more than one line, on line {cell.line}",
-      }
-      csv.ParseError(problem) => Failure { exit: :bad_input, message: "{problem}" }
-      csv.RecordError(problem) => Failure { exit: :bad_input, message: "{problem}" }
-    }
+    exit: Exit = if e is survey.TooFewStations(_) { :refused } else { :bad_input }
+    fail Failure { exit, message: "{e}" }
   }
 }
 

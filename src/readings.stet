@@ -53,7 +53,8 @@ pub fn parse(text: Str, speeds: Speeds) -> Readings {
   arrivals.check_one_tremor(rows)
   arrivals.check_within_a_day(rows)
 
-  first = rows.min_by(row => row.arrival) else fail survey.TooFewStations { places: 0 }
+  first = rows.min_by(row => row.arrival)
+    else fail survey.TooFewStations { places: 0, needed: survey.places_needed(speeds) }
   first_ms = first.arrival.ms()
   stations = rows.map(row => Station { place: row.point(), arrival: row.arrival.ms() - first_ms })
   Readings {

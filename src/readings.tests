@@ -28,6 +28,6 @@ test "every row is kept, in order, even one that repeats another" {
 }
 
 test "too few schools are refused" {
-  expect parse(three_schools, model.only(6000)) fails survey.TooFewStations { places: 3 }
-  expect parse("{header}\n", model.only(6000)) fails survey.TooFewStations { places: 0 }
+  expect parse(three_schools, model.only(6000)) fails survey.TooFewStations { places: 3, needed: 4 }
+  expect parse("{header}\n", model.only(6000)) fails survey.TooFewStations { places: 0, needed: 4 }
 }

@@ -26,7 +26,13 @@ pub spec fn place_count(stations: [Station]) -> Int {
   SpecSet.of(stations.map(station => station.place)).size()
 }
 
-pub data TooFewStations { places: Int }
+pub data TooFewStations { places: Int, needed: Int }
+
+pub TooFewStations is Shown {
+  fn text(self) -> Text {
+    "too few stations: {@places} of the {@needed} different places needed"
+  }
+}
 
 // Stations in the same place count once, since they can't tell two locations apart.
 pub fn Survey.new(take stations: List<Station>, speeds: Speeds) -> Survey {
@@ -34,7 +40,8 @@ pub fn Survey.new(take stations: List<Station>, speeds: Speeds) -> Survey {
   claim if succeeds { result.stations == old stations and result.speeds == speeds }
 
   places = count_places(stations)
-  if places < places_needed(speeds) { fail TooFewStations { places } }
+  needed = places_needed(speeds)
+  if places < needed { fail TooFewStations { places, needed } }
   Survey { stations, speeds }
 }
 
