@@ -78,7 +78,7 @@ pub spec fn Grid.can_be_left_from(self, point: Point) -> Bool {
 }
 
 // One step sideways or down from the point would leave the grid.
-pub spec fn Grid.is_at_edge(self, point: Point) -> Bool {
+pub spec fn Grid.is_on_side_or_bottom(self, point: Point) -> Bool {
   point.east - @east.step < @east.first
     or point.east + @east.step > @east.last
     or point.north - @north.step < @north.first
@@ -89,9 +89,9 @@ pub spec fn Grid.is_at_edge(self, point: Point) -> Bool {
 fn Axis.only(self, at: Metres) -> Axis { Axis { first: at, last: at, step: @step } }
 
 // The bottom and the four sides, each as a grid of its own.
-pub fn Grid.edges(self) -> [Grid; 5] {
+pub fn Grid.sides_and_bottom(self) -> [Grid; 5] {
   claim every point: Point {
-    result.any(edge => edge.has(point)) == (@has(point) and @is_at_edge(point))
+    result.any(face => face.has(point)) == (@has(point) and @is_on_side_or_bottom(point))
   }
 
   [

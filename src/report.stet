@@ -89,7 +89,7 @@ fn warnings(found: Location, write: fn(Warning) -> Text) -> Text {
   if found.is_on_boundary { out.add(write(:on_boundary)) }
   if found.has_end_speed { out.add(write(:end_speed)) }
   if found.has_fewest_places { out.add(write(:fewest_places)) }
-  if found.is_edge_close { out.add(write(:side_or_bottom)) }
+  if found.does_side_or_bottom_fit { out.add(write(:side_or_bottom)) }
   out
 }
 
@@ -106,7 +106,7 @@ spec fn has_warning_sentences(out: [u8], speeds: Speeds, found: Location) -> Boo
   (if found.is_on_boundary { out.contains(Warning.on_boundary.sentence(speeds)) })
     and (if found.has_end_speed { out.contains(Warning.end_speed.sentence(speeds)) })
     and (if found.has_fewest_places { out.contains(Warning.fewest_places.sentence(speeds)) })
-    and (if found.is_edge_close { out.contains(Warning.side_or_bottom.sentence(speeds)) })
+    and (if found.does_side_or_bottom_fit { out.contains(Warning.side_or_bottom.sentence(speeds)) })
 }
 
 // The line has each of them up to its comma.
@@ -119,7 +119,7 @@ fn brief_warnings(speeds: Speeds, found: Location) -> Text {
 
 spec fn has_warning_labels(out: [u8], found: Location) -> Bool {
   (if found.is_on_boundary or found.has_end_speed { out.contains("DOUBTFUL") })
-    and (if found.has_fewest_places or found.is_edge_close { out.contains("CAUTION") })
+    and (if found.has_fewest_places or found.does_side_or_bottom_fit { out.contains("CAUTION") })
 }
 
 fn brief_rivals(speeds: Speeds, found: Location) -> Text {

@@ -11,7 +11,7 @@ const alone = Location {
   is_on_boundary: false,
   has_end_speed: false,
   has_fewest_places: false,
-  is_edge_close: false,
+  does_side_or_bottom_fit: false,
   rival: none,
   farthest: none,
   slowest: 6000,

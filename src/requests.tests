@@ -217,11 +217,11 @@ pub fn Request.expected_report(self, shown: Str) -> Text {
     doubts.add("so one wrong clock can move the best fit and leave its score low.\n")
   }
 
-  is_edge_close = scored.any(
+  does_side_or_bottom_fit = scored.any(
     ((point, other)) => model.is_on_side_or_bottom(point, @grid)
       and other <= score + @margin * @stations.size
   )
-  if is_edge_close and not is_on_face(best, @grid) {
+  if does_side_or_bottom_fit and not is_on_face(best, @grid) {
     doubts.add("CAUTION: a side or the bottom of the grid fits almost as well, ")
     doubts.add("so the quake may lie outside it.\n")
   }

@@ -14,7 +14,7 @@ pub data Location {
   is_on_boundary: Bool,  // The best fit is then doubtful, since there may be a better one outside.
   has_end_speed: Bool,  // The same goes for the first or last speed of a range.
   has_fewest_places: Bool,  // A wrong clock may then move the best fit without raising its score.
-  is_edge_close: Bool,  // The best fit is inside, but a side or the bottom fits almost as well.
+  does_side_or_bottom_fit: Bool,  // The best fit is inside, but one of those is almost as good.
   rival: Fit?,  // The best of the distant points, if it fits almost as well.
   farthest: Fit?,  // The farthest point that fits almost as well, if it's beyond the rival.
   slowest: Speed,  // The slowest speed at which any point fits almost as well.
@@ -47,10 +47,10 @@ spec fn fits_at(tremor: Survey, grid: Grid, speed: Speed, max_score: Int) -> Boo
 }
 
 // At one of the speeds, some point of a side or the bottom scores at most `max_score`.
-spec fn fits_at_edge(tremor: Survey, grid: Grid, max_score: Int) -> Bool {
+spec fn fits_on_side_or_bottom(tremor: Survey, grid: Grid, max_score: Int) -> Bool {
   any speed: Speed, point: Point, start: Int {
     is_searched(tremor, grid, speed, point)
-      and grid.is_at_edge(point)
+      and grid.is_on_side_or_bottom(point)
       and total_error(tremor, speed, point, start) <= max_score
   }
 }
@@ -105,9 +105,9 @@ pub fn locate(tremor: Survey, grid: Grid, distant: Radius, margin: Margin) -> Lo
     == (survey.place_count(tremor.stations) == survey.least_places(tremor.speeds))
 
   // A fit that isn't on the boundary is flagged just when a side or the bottom is almost as good.
-  claim result.is_edge_close
+  claim result.does_side_or_bottom_fit
     == (not grid.can_be_left_from(result.best.point)
-      and fits_at_edge(tremor, grid, result.best.score + margin * tremor.stations.size))
+      and fits_on_side_or_bottom(tremor, grid, result.best.score + margin * tremor.stations.size))
 
   // A rival is distant and almost as good.
   claim if result.rival is some(rival) {
@@ -205,7 +205,7 @@ pub fn locate(tremor: Survey, grid: Grid, distant: Radius, margin: Margin) -> Lo
     is_on_boundary,
     has_end_speed: speeds.is_range() and speeds.is_end(best.speed),
     has_fewest_places: tremor.has_fewest_places(),
-    is_edge_close: not is_on_boundary and does_edge_fit(tremor, grid, max_score),
+    does_side_or_bottom_fit: not is_on_boundary and can_side_or_bottom_fit(tremor, grid, max_score),
     rival,
     farthest,
     slowest,
@@ -213,11 +213,11 @@ pub fn locate(tremor: Survey, grid: Grid, distant: Radius, margin: Margin) -> Lo
   }
 }
 
-fn does_edge_fit(tremor: Survey, grid: Grid, max_score: Int) -> Bool {
-  claim result == fits_at_edge(tremor, grid, max_score)
+fn can_side_or_bottom_fit(tremor: Survey, grid: Grid, max_score: Int) -> Bool {
+  claim result == fits_on_side_or_bottom(tremor, grid, max_score)
 
-  for edge in grid.edges() {
-    region = Region { grid: edge, hole: edge.first(), radius: 0 }
+  for face in grid.sides_and_bottom() {
+    region = Region { grid: face, hole: face.first(), radius: 0 }
     goal = Goal { region, speeds: tremor.speeds, max_score, prefers: :first }
     if find(tremor, goal) is not none { return true }
   }

@@ -234,22 +234,21 @@ test "the slowest and fastest speeds are those at which any point is within the 
   }
 }
 
-test "an edge is close just when a side or the bottom is within the margin of a fit inside" (
-  seed: u64,
-) {
+test "a side or the bottom fits just when it's within the margin of a best fit inside" (seed: u64) {
   for (tremor, grid) in model.worlds(seed) + model.ranged_worlds(seed) {
     trials = model.trials(tremor, grid)
-    edges = trials.filter(trial => model.is_on_side_or_bottom(trial.point, grid))
+    outer = trials.filter(trial => model.is_on_side_or_bottom(trial.point, grid))
     for margin in [0, 3, 50, 2000] {
       found = locate(tremor, grid, 3 * grid.east.step, margin)
       max_score = found.best.score + margin * tremor.stations.size
       is_inside = not model.is_on_face(found.best.point, grid)
-      expect found.is_edge_close == (is_inside and edges.any(trial => trial.score <= max_score))
+      expect found.does_side_or_bottom_fit
+        == (is_inside and outer.any(trial => trial.score <= max_score))
     }
   }
 }
 
-test "each side and the bottom is close from exactly the margin, and the surface isn't" {
+test "each side and the bottom fits from exactly the margin, and the surface doesn't count" {
   tremor = model.felt_at(county, source, 6000)
   wide = region(1000)
   near_top = Grid { ..wide, depth: Axis.covering(8000, 30_000, 1000) }
@@ -260,10 +259,13 @@ test "each side and the bottom is close from exactly the margin, and the surface
     Grid { ..near_top, north: Axis.covering(-50_000, -5000, 1000) },
     Grid { ..near_top, depth: Axis.covering(8000, 12_000, 1000) },
   )
-  least = grid.edges().flat_map(edge => model.trials(tremor, edge)).map(trial => trial.score).min()
-    else panic("a grid has edges")
+  least = grid.sides_and_bottom()
+      .flat_map(face => model.trials(tremor, face))
+      .map(trial => trial.score)
+      .min()
+    else panic("a grid has sides")
   margin = least.ceil_div(county.size)
-  expect locate(tremor, grid, 10_000, margin).is_edge_close
-  expect not locate(tremor, grid, 10_000, margin - 1).is_edge_close
+  expect locate(tremor, grid, 10_000, margin).does_side_or_bottom_fit
+  expect not locate(tremor, grid, 10_000, margin - 1).does_side_or_bottom_fit
   expect model.score(tremor, Point { ..source, depth: 8000 }) <= (margin - 1) * county.size
 }

@@ -49,7 +49,7 @@ spec fn warnings(speeds: Speeds, found: Location, write: fn([u8]) -> [u8]) -> [u
   only_if(found.is_on_boundary, write(on_boundary))
     + only_if(found.has_end_speed, write(end_speed))
     + only_if(found.has_fewest_places, write(fewest_places))
-    + only_if(found.is_edge_close, write(side_or_bottom))
+    + only_if(found.does_side_or_bottom_fit, write(side_or_bottom))
 }
 
 // In the report they make one paragraph, which is left out if there are none.
