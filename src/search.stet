@@ -218,7 +218,7 @@ fn can_side_or_bottom_fit(tremor: Survey, grid: Grid, max_score: Int) -> Bool {
 
   for face in grid.sides_and_bottom() {
     region = Region { grid: face, hole: face.first(), radius: 0 }
-    goal = Goal { region, speeds: tremor.speeds, max_score, prefers: :first }
+    goal = Goal { region, speeds: tremor.speeds, max_score, prefers: :whichever }
     if find(tremor, goal) is not none { return true }
   }
 
@@ -245,42 +245,43 @@ fn Region.square_reach(self, block: Grid) -> Int { square_distance(block.farthes
 // `max_score`.
 data Goal { region: Region, speeds: Speeds, max_score: Int, prefers: Preference }
 
-// For the first three, any tie that's left goes to the slower speed.
+// What decides between two fits, in order.
 type Preference =
-  | best      // The lowest score, the boundary, and then an end speed, so a tie can't hide a doubt.
-  | rival     // The lowest score, and then the boundary.
-  | farthest  // The farthest from the hole, and then the lowest score.
-  | slowest   // The slowest speed, whatever the point and its score.
-  | fastest
-  | first  // Whichever is found first, which ends the search.
+  | best       // The lowest score, the boundary, an end speed, and then the slower speed.
+  | rival      // The lowest score, the boundary, and then the slower speed.
+  | farthest   // The farthest from the hole, the lowest score, and then the slower speed.
+  | slowest    // The slowest speed, whatever the point and its score.
+  | fastest    // The fastest, in the same way.
+  | whichever  // Nothing, so the first fit that's found ends the search.
 
 spec fn Goal.allows(self, speed: Speed, point: Point, score: Int) -> Bool {
   @region.has(point) and @speeds.has(speed) and score <= @max_score
 }
 
 // Lower is better, and each part only decides a tie in those before it.
-type Rank = (Int, Int, Int)
+type Rank = (Int, Int, Int, Int)
 
 fn Goal.rank(self, speed: Speed, score: Int, square_from_hole: Int, is_on_boundary: Bool) -> Rank {
   match @prefers {
-    :best => (score, 2 * Int(not is_on_boundary) + Int(not @speeds.is_end(speed)), speed)
-    :rival => (score, Int(not is_on_boundary), speed)
-    :farthest => (-square_from_hole, score, speed)
-    :slowest => (speed, 0, 0)
-    :fastest => (-speed, 0, 0)
-    :first => (0, 0, 0)
+    // The doubtful fits win a tie, so that one which is just as good can't hide their doubt.
+    :best => (score, Int(not is_on_boundary), Int(not @speeds.is_end(speed)), speed)
+    :rival => (score, Int(not is_on_boundary), speed, 0)
+    :farthest => (-square_from_hole, score, speed, 0)
+    :slowest => (speed, 0, 0, 0)
+    :fastest => (-speed, 0, 0, 0)
+    :whichever => (0, 0, 0, 0)
   }
 }
 
-spec fn Goal.rank_of(self, speed: Speed, point: Point, score: Int) -> (Int, Int, Int) {
+spec fn Goal.rank_of(self, speed: Speed, point: Point, score: Int) -> (Int, Int, Int, Int) {
   inside = Int(not @region.grid.is_on_boundary(point))
   match @prefers {
-    :best => (score, 2 * inside + Int(not @speeds.is_end(speed)), speed)
-    :rival => (score, inside, speed)
-    :farthest => (-square_metres(point, @region.hole), score, speed)
-    :slowest => (speed, 0, 0)
-    :fastest => (-speed, 0, 0)
-    :first => (0, 0, 0)
+    :best => (score, inside, Int(not @speeds.is_end(speed)), speed)
+    :rival => (score, inside, speed, 0)
+    :farthest => (-square_metres(point, @region.hole), score, speed, 0)
+    :slowest => (speed, 0, 0, 0)
+    :fastest => (-speed, 0, 0, 0)
+    :whichever => (0, 0, 0, 0)
   }
 }
 
@@ -288,7 +289,7 @@ spec fn Goal.rank_of(self, speed: Speed, point: Point, score: Int) -> (Int, Int,
 data Leader { fit: Fit?, rank: Rank }
 
 // Any fit beats this.
-const unranked: Rank = (Int.max_value(), Int.max_value(), Int.max_value())
+const unranked: Rank = (Int.max_value(), Int.max_value(), Int.max_value(), Int.max_value())
 
 // Any fit that the leader has is a true one that the goal allows, and has the leader's rank.
 spec fn Leader.is_sound(self, tremor: Survey, goal: Goal) -> Bool {
@@ -360,7 +361,7 @@ fn explore(tremor: Survey, goal: Goal, block: Grid, speeds: [Speed], edit leader
   var first = Prospect(tremor, low, speeds), second = Prospect(tremor, high, speeds)
   last = speeds.size - 1
   is_high_first = match goal.prefers {
-    :best | :rival | :first => second.least_score() < first.least_score()
+    :best | :rival | :whichever => second.least_score() < first.least_score()
     :farthest => region.square_reach(high) > region.square_reach(low)
     :slowest => second.bounds[0].least_score < first.bounds[0].least_score
     :fastest => second.bounds[last].least_score < first.bounds[last].least_score
