@@ -171,34 +171,11 @@ pub fn locate(tremor: Survey, grid: Grid, distant: Radius, margin: Margin) -> Lo
   }
 
   speeds = tremor.speeds
-  corner = fit.at(tremor, speeds.first, grid.first())
-  everywhere = Region { grid, hole: corner.point, radius: 0 }
-  best = find(tremor, Goal { region: everywhere, speeds, max_score: corner.score, prefers: :best })
-    else panic("the corner itself would do")
-
-  far_away = Region { grid, hole: best.point, radius: distant }
+  best = find_best(tremor, grid)
   max_score = best.score + margin * tremor.stations.size
-  almost_as_good = Goal { region: far_away, speeds, max_score, prefers: :rival }
-  rival = find(tremor, almost_as_good)
-
-  var farthest: Fit? = none
-  if rival is some(named) {
-    found = find(tremor, Goal { ..almost_as_good, prefers: :farthest })
-      else panic("the rival itself would do")
-    if square_distance(found.point, best.point) > square_distance(named.point, best.point) {
-      farthest = found
-    }
-  }
-
-  var slowest = best.speed, fastest = best.speed
-  if speeds.is_range() {
-    anywhere = Goal { ..almost_as_good, region: everywhere }
-    slowest = find(tremor, Goal { ..anywhere, prefers: :slowest })?.speed
-      else panic("the best fit itself would do")
-    fastest = find(tremor, Goal { ..anywhere, prefers: :fastest })?.speed
-      else panic("the best fit itself would do")
-  }
-
+  far_away = Region { grid, hole: Hole { centre: best.point, radius: distant } }
+  (rival, farthest) = find_rivals(tremor, far_away, max_score)
+  (slowest, fastest) = find_outermost_speeds(tremor, grid, max_score)
   is_on_boundary = grid.is_on_boundary(best.point)
   Location {
     best,
@@ -213,11 +190,40 @@ pub fn locate(tremor: Survey, grid: Grid, distant: Radius, margin: Margin) -> Lo
   }
 }
 
+fn find_best(tremor: Survey, grid: Grid) -> Fit {
+  // Any point's score will do as a limit, since the best fit's is no higher.
+  max_score = fit.at(tremor, tremor.speeds.first, grid.first()).score
+  find(tremor, Goal { region: Region { grid }, speeds: tremor.speeds, max_score, prefers: :best })
+    else panic("the corner itself would do")
+}
+
+// The region's best fit, and then its farthest from the hole, if that's farther.
+fn find_rivals(tremor: Survey, region: Region, max_score: Int) -> (Fit?, Fit?) {
+  goal = Goal { region, speeds: tremor.speeds, max_score, prefers: :rival }
+  rival = find(tremor, goal) else return (none, none)
+  farthest =
+    find(tremor, Goal { ..goal, prefers: :farthest }) else panic("the rival itself would do")
+  is_farther = region.square_from_hole(farthest.point) > region.square_from_hole(rival.point)
+  (rival, if is_farther { farthest } else { none })
+}
+
+// The slowest and the fastest at which any point scores at most `max_score`, as the best fit does.
+fn find_outermost_speeds(tremor: Survey, grid: Grid, max_score: Int) -> (Speed, Speed) {
+  speeds = tremor.speeds
+  if not speeds.is_range() { return (speeds.first, speeds.first) }
+
+  goal = Goal { region: Region { grid }, speeds, max_score, prefers: :slowest }
+  slowest = find(tremor, goal) else panic("the best fit itself would do")
+  fastest =
+    find(tremor, Goal { ..goal, prefers: :fastest }) else panic("the best fit itself would do")
+  (slowest.speed, fastest.speed)
+}
+
 fn can_side_or_bottom_fit(tremor: Survey, grid: Grid, max_score: Int) -> Bool {
   claim result == fits_on_side_or_bottom(tremor, grid, max_score)
 
   for face in grid.sides_and_bottom() {
-    region = Region { grid: face, hole: face.first(), radius: 0 }
+    region = Region { grid: face }
     goal = Goal { region, speeds: tremor.speeds, max_score, prefers: :whichever }
     if find(tremor, goal) is not none { return true }
   }
@@ -225,21 +231,40 @@ fn can_side_or_bottom_fit(tremor: Survey, grid: Grid, max_score: Int) -> Bool {
   false
 }
 
-// The points of a grid, apart from those that are less than `radius` from `hole`.
-data Region { grid: Grid, hole: Point, radius: Radius }
+// The points of a grid, apart from those in its hole, if it has one.
+data Region { grid: Grid, hole: Hole? = none }
+
+// The points that are less than `radius` from `centre`.
+data Hole { centre: Point, radius: Radius }
 
 spec fn Region.has(self, point: Point) -> Bool {
-  @grid.has(point) and square_distance(point, @hole) >= @radius * @radius
+  @grid.has(point)
+    and if @hole is some(hole) {
+      square_metres(point, hole.centre) >= hole.radius * hole.radius
+    }
 }
 
 fn Region.is_outside_hole(self, point: Point) -> Bool {
-  square_distance(point, @hole) >= @radius * @radius
+  hole = @hole else return true
+  square_distance(point, hole.centre) >= hole.radius * hole.radius
 }
 
-fn Region.may_overlap(self, block: Grid) -> Bool { @is_outside_hole(block.farthest(@hole)) }
+fn Region.may_overlap(self, block: Grid) -> Bool {
+  hole = @hole else return true
+  @is_outside_hole(block.farthest(hole.centre))
+}
 
-// The square of the distance from the hole to the block's farthest point.
-fn Region.square_reach(self, block: Grid) -> Int { square_distance(block.farthest(@hole), @hole) }
+// The square of the distance from the hole's centre. With no hole, all points tie.
+fn Region.square_from_hole(self, point: Point) -> Int {
+  hole = @hole else return 0
+  square_distance(point, hole.centre)
+}
+
+// The same, for the block's farthest point.
+fn Region.square_reach(self, block: Grid) -> Int {
+  hole = @hole else return 0
+  square_distance(block.farthest(hole.centre), hole.centre)
+}
 
 // What a search looks for, among the region's points and the speeds at which they score at most
 // `max_score`.
@@ -275,10 +300,11 @@ fn Goal.rank(self, speed: Speed, score: Int, square_from_hole: Int, is_on_bounda
 
 spec fn Goal.rank_of(self, speed: Speed, point: Point, score: Int) -> (Int, Int, Int, Int) {
   inside = Int(not @region.grid.is_on_boundary(point))
+  square_from_hole = if @region.hole is some(hole) { square_metres(point, hole.centre) } else { 0 }
   match @prefers {
     :best => (score, inside, Int(not @speeds.is_end(speed)), speed)
     :rival => (score, inside, speed, 0)
-    :farthest => (-square_metres(point, @region.hole), score, speed, 0)
+    :farthest => (-square_from_hole, score, speed, 0)
     :slowest => (speed, 0, 0, 0)
     :fastest => (-speed, 0, 0, 0)
     :whichever => (0, 0, 0, 0)
@@ -420,7 +446,7 @@ fn try_every_point(tremor: Survey, goal: Goal, block: Grid, speed: Speed, edit l
 
     if found.score > goal.max_score or not region.is_outside_hole(found.point) { continue }
 
-    square_from_hole = square_distance(found.point, region.hole)
+    square_from_hole = region.square_from_hole(found.point)
     rank = goal.rank(speed, found.score, square_from_hole, region.grid.is_on_boundary(found.point))
     if rank < leader.rank { leader = Leader { fit: found, rank } }
   }
