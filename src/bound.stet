@@ -7,6 +7,10 @@
 //
 // The slopes are added up before that corner is chosen, so they can cancel. That matters when the
 // schools are close together: moving the quake then changes all their travel times alike.
+//
+// Two far-apart towns may each fill one of the halves, and then no slopes cancel. So there's a
+// second bound, which splits the stations into two groups by where they are, bounds each group in
+// the same way, and adds the two. Both bounds are true for any stations, so the greater is used.
 import ./fit { implied_start, total_error }
 import ./ground { Grid, Metres, Point, Speed, is_no_farther, square_distance }
 import ./old_module { travel_ms }
@@ -14,8 +18,8 @@ import ./survey { Station, Survey }
 
 part proofs/bound
 
-// A slope of 1. It's more than the sides of any block added together, so that rounding a slope
-// costs less than a metre.
+// A slope of 1. It's more than any block's length, width and depth added together, so that rounding
+// a slope costs less than a metre.
 const unit = 1 << 26
 
 // How fast the distance to a station grows along each axis, as a fraction of `unit`.
@@ -99,17 +103,33 @@ pub fn least_score(tremor: Survey, speed: Speed, block: Grid) -> i128 {
   }
 
   together = least_errors(views, speed, middle, corner)
-  if not tremor.speeds.is_range() { return together }
 
-  // Two far-apart towns may each fill one of the halves, and then no slopes cancel. A range would
-  // pay for that at every speed, so it also bounds each side of the map by itself.
-  (near, far) = sides(views, tremor.stations[0].place)
-  apart = least_errors(near, speed, middle, corner) + least_errors(far, speed, middle, corner)
-  max(together, apart)
+  // The second bound takes time too. It's worth that for a range, which would otherwise pay for a
+  // loose bound at every speed.
+  if not tremor.speeds.is_range() { return together }
+  max(together, least_errors_by_group(views, tremor.stations[0].place, speed, middle, corner))
+}
+
+// The second bound. It lets each group have its own start time, which can only lower its errors.
+fn least_errors_by_group(
+  views: [View],
+  home: Point,
+  speed: Speed,
+  middle: Point,
+  corner: Point,
+) -> i128 {
+  claim every point: Point, start: Int {
+    if is_no_farther(point, corner, middle) and all_hold_at(views, point, speed, middle) {
+      result <= errors(views, speed, point, start)
+    }
+  }
+
+  (home_group, away_group) = two_groups(views, home)
+  least_errors(home_group, speed, middle, corner) + least_errors(away_group, speed, middle, corner)
 }
 
 // The stations that are at most half as far from `home` as the farthest is, and then the rest.
-fn sides(views: [View], home: Point) -> (List<View>, List<View>) {
+fn two_groups(views: [View], home: Point) -> (List<View>, List<View>) {
   claim every seen in result.0 + result.1 { views.has(seen) }
   claim every speed: Speed, point: Point, start: Int {
     errors(result.0, speed, point, start) + errors(result.1, speed, point, start)
@@ -117,9 +137,9 @@ fn sides(views: [View], home: Point) -> (List<View>, List<View>) {
   }
 
   square_reach = views.map(seen => square_distance(seen.station.place, home)).max() else 0
-  near = views.filter(seen => 4 * square_distance(seen.station.place, home) <= square_reach)
-  far = views.filter(seen => 4 * square_distance(seen.station.place, home) > square_reach)
-  (near, far)
+  home_group = views.filter(seen => 4 * square_distance(seen.station.place, home) <= square_reach)
+  away_group = views.filter(seen => 4 * square_distance(seen.station.place, home) > square_reach)
+  (home_group, away_group)
 }
 
 // The least that these stations' errors add up to, in the box that has this middle and corner.
