@@ -223,9 +223,17 @@ fn away(other: Fit, from: Fit) -> Text { km(square_distance(other.point, from.po
 
 fn span(axis: Axis) -> Text { "{km(axis.first)} to {km(axis.last)} km" }
 
-fn km(metres: Int) -> Text { thousandths(metres) }
+fn km(metres: Int) -> Text {
+  claim result == wording.km(metres) and not result.has('\n')
 
-fn km_per_s(metres_per_s: Int) -> Text { thousandths(metres_per_s) }
+  thousandths(metres)
+}
+
+fn km_per_s(metres_per_s: Int) -> Text {
+  claim result == wording.km_per_s(metres_per_s) and not result.has('\n')
+
+  thousandths(metres_per_s)
+}
 
 // `without_trailing_zeros` would be shorter, but nothing can be proved of it.
 fn thousandths(count: Int) -> Text {

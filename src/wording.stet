@@ -160,9 +160,9 @@ pub spec fn signed(error: Int) -> [u8] {
   if error > 0 { "+" + decimal(error) } else { signed_decimal(error) }
 }
 
-spec fn km(metres: Int) -> [u8] { thousandths(metres) }
+pub spec fn km(metres: Int) -> [u8] { thousandths(metres) }
 
-spec fn km_per_s(metres_per_s: Int) -> [u8] { thousandths(metres_per_s) }
+pub spec fn km_per_s(metres_per_s: Int) -> [u8] { thousandths(metres_per_s) }
 
 // So many thousandths, to three places, less the zeros at the end.
 pub spec fn thousandths(count: Int) -> [u8] {
