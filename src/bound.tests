@@ -1,4 +1,5 @@
 import ./ground { Axis }
+import ./made_up
 import ./model
 
 const source = Point { east: 30_000, north: 20_000, depth: 8000 }
@@ -15,14 +16,14 @@ fn cube(corner: Point, side: Int, step: Int) -> Grid {
 }
 
 test "no point of a block scores less than its bound" (seed: u64) {
-  for (tremor, grid) in model.worlds(seed) {
+  for (tremor, grid) in made_up.worlds(seed) {
     bound = least_score(tremor, tremor.speeds.first, grid)
     expect model.points(grid).all(point => bound <= model.score(tremor, point))
   }
 }
 
 test "the bound of a single point only loses a little to rounding" (seed: u64) {
-  (tremor, grid) = model.small_world(seed)
+  (tremor, grid) = made_up.small_world(seed)
 
   // Each pair of stations may lose 2 ms, and the time that a wave takes to go a few metres.
   rounding = tremor.stations.size / 2 * (2 + 6000.ceil_div(tremor.speeds.first))
@@ -39,7 +40,7 @@ test "a block larger than the town is ruled out, if it lies in the wrong directi
 }
 
 test "no point of a block scores less than its bound at any speed of a range" (seed: u64) {
-  for (tremor, grid) in model.ranged_worlds(seed) {
+  for (tremor, grid) in made_up.ranged_worlds(seed) {
     for speed in model.each_speed(tremor.speeds) {
       bound = least_score(tremor, speed, grid)
       expect model.points(grid).all(point => bound <= model.score_at(tremor, speed, point))

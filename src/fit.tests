@@ -1,5 +1,6 @@
 import sim
 import tasks
+import ./made_up
 import ./model
 
 const source = Point { east: 1000, north: 2000, depth: 3000 }
@@ -21,7 +22,7 @@ test "of the start times that tie, the latest is chosen" {
 }
 
 test "a point scores as the model says" (seed: u64) {
-  (tremor, grid) = model.small_world(seed)
+  (tremor, grid) = made_up.small_world(seed)
   for point in model.points(grid).first_items(20) {
     expect at(tremor, tremor.speeds.first, point).score == model.score(tremor, point)
   }

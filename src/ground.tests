@@ -1,3 +1,4 @@
+import ./made_up
 import ./model
 
 test "a distance is a straight line, which includes depth" {
@@ -36,7 +37,7 @@ test "halving shares out the points, until one is left" {
 }
 
 test "a grid lists and counts its points" (seed: u64) {
-  for (_, grid) in model.worlds(seed) {
+  for (_, grid) in made_up.worlds(seed) {
     expect grid.points() == model.points(grid) and grid.count() == grid.points().size
   }
 }

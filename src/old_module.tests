@@ -1,5 +1,6 @@
 // These tests call the real C code.
 import ./ground { max_metres }
+import ./made_up
 import ./model
 
 fn from_origin(east: ground.Metres, north: ground.Metres, depth: ground.Metres) -> Ray {
@@ -50,7 +51,7 @@ test "the check accepts the predicted time and neither of its neighbours" (ray: 
 }
 
 test "the old search finds a point with the model's least score" (seed: u64) {
-  for (tremor, grid) in model.worlds(seed) {
+  for (tremor, grid) in made_up.worlds(seed) {
     found = OldModule.search(tremor.stations, tremor.speeds.first, grid)
     expect grid.has(found.point) and found.score == model.score(tremor, found.point)
     expect model.points(grid).all(point => found.score <= model.score(tremor, point))

@@ -3,7 +3,8 @@
 import random
 import time
 import ./ground { Axis, Grid, Point, Speed, Speeds }
-import ./model { between, is_on_face, one_of }
+import ./made_up { between, one_of }
+import ./model { is_on_face }
 import ./survey { Station, Survey }
 
 // `arguments` and `csv` are what the command is given, and the rest is what they mean.
@@ -70,9 +71,9 @@ fn csv_of(edit rng: random.Rng, schools: [Text], stations: [Station], clock_ms: 
 // or more with a range of speeds.
 pub fn generate(seed: u64, is_range: Bool) -> Request {
   var rng = random.new(seed)
-  area = model.wide_grid(edit rng, 2000)
-  speed = if rng.below(3) == 0 { 6000 } else { model.any_speed(edit rng) }
-  var stations = model.wide_stations(edit rng, area, speed)
+  area = made_up.wide_grid(edit rng, 2000)
+  speed = if rng.below(3) == 0 { 6000 } else { made_up.any_speed(edit rng) }
+  var stations = made_up.wide_stations(edit rng, area, speed)
   if rng.below(6) == 0 { stations.truncate(between(edit rng, 1, 4)) }
 
   var arguments = List<Text>(), spans = List<(Int, Int)>()
@@ -94,7 +95,7 @@ pub fn generate(seed: u64, is_range: Bool) -> Request {
   any_length = between(edit rng, 1, min(20 * step, 10_000_000))
   distant = one_of(edit rng, [10_000, min(3 * step, 10_000_000), any_length])
   margin = one_of(edit rng, [0, 3, 50, 50, 2000, model.day_ms])
-  speeds = if is_range { model.speeds_near(edit rng, speed) } else { model.only(speed) }
+  speeds = if is_range { made_up.speeds_near(edit rng, speed) } else { model.only(speed) }
   if is_range or rng.below(4) == 0 {
     high = min(speeds.last + rng.below(speeds.step), 20_000)
     arguments.push("--speed {km(speeds.first)}:{km(high)}")

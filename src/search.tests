@@ -1,4 +1,5 @@
 import ./ground { Axis }
+import ./made_up
 import ./model
 import ./old_module { OldModule }
 
@@ -21,7 +22,7 @@ fn region(step: Int) -> Grid {
 
 test "the best score is the old search's" (seeds: [u64; 8]) {
   for seed in seeds {
-    (tremor, grid) = model.small_world(seed)
+    (tremor, grid) = made_up.small_world(seed)
     best = locate(tremor, grid, 1, 0).best
     expect best.score == OldModule.search(tremor.stations, tremor.speeds.first, grid).score
     expect grid.has(best.point) and best.score == model.score(tremor, best.point)
@@ -30,14 +31,14 @@ test "the best score is the old search's" (seeds: [u64; 8]) {
 
 // The runner keeps every call of the C module, so far larger grids are left to test/compare.sh.
 test "the best score is the old search's anywhere on the map" (seed: u64) {
-  (tremor, grid) = model.wide_world(seed, 4000)
+  (tremor, grid) = made_up.wide_world(seed, 4000)
   best = locate(tremor, grid, 1, 0).best
   expect best.score == OldModule.search(tremor.stations, tremor.speeds.first, grid).score
   expect grid.has(best.point) and best.score == model.score(tremor, best.point)
 }
 
 test "the fit is doubtful just when a point with the best score is on the boundary" (seed: u64) {
-  (tremor, grid) = model.small_world(seed)
+  (tremor, grid) = made_up.small_world(seed)
   found = locate(tremor, grid, 1, 0)
   ties = model.points(grid).filter(point => model.score(tremor, point) == found.best.score)
   expect found.is_on_boundary == ties.any(point => grid.is_on_boundary(point))
@@ -47,7 +48,7 @@ test "the fit is doubtful just when a point with the best score is on the bounda
 type Steps = Int where 1 <= it <= 6
 
 test "the rival is the best distant point, if that's within the margin" (seed: u64, steps: Steps) {
-  (tremor, grid) = model.small_world(seed)
+  (tremor, grid) = made_up.small_world(seed)
   distant = steps * grid.east.step
   margin = each(0, 3, 50, 2000)
   found = locate(tremor, grid, distant, margin)
@@ -64,7 +65,7 @@ test "the farthest is the best of the most distant points within the margin" (
   steps: Steps,
 ) {
   margin = each(0, 3, 50, 2000)
-  for (tremor, grid) in model.worlds(seed) {
+  for (tremor, grid) in made_up.worlds(seed) {
     found = locate(tremor, grid, steps * grid.east.step, margin)
     rival = found.rival else {
       expect found.farthest is none
@@ -130,7 +131,7 @@ test "classrooms in one building don't cost a call of C for each point" {
 // more if there's a rival. Each pass may need a call, however small the grid is. The rest of the
 // allowance has to cover the sides and the bottom too.
 test "however little is discarded, travel times are fetched many at a time" (seed: u64) {
-  for (tremor, grid) in model.worlds(seed) {
+  for (tremor, grid) in made_up.worlds(seed) {
     before = OldModule.travel_times.calls.size
     passes = if locate(tremor, grid, grid.east.step, 50).rival is none { 2 } else { 3 }
     rays = model.points(grid).size * tremor.stations.size
@@ -183,7 +184,7 @@ test "a quake and its speed are found among 300 million points by scoring only a
 }
 
 test "ties go to the boundary, then to an end speed, and then to the slower" (seeds: [u64; 4]) {
-  for (tremor, grid) in seeds.flat_map(seed => model.ranged_worlds(seed)) {
+  for (tremor, grid) in seeds.flat_map(seed => made_up.ranged_worlds(seed)) {
     found = locate(tremor, grid, 1, 0)
     best = trial_of(found.best)
     trials = model.trials(tremor, grid)
@@ -200,7 +201,7 @@ test "other locations may fit at any speed, and have the slowest that gives thei
   steps: Steps,
 ) {
   margin = each(0, 3, 2000)
-  for (tremor, grid) in model.ranged_worlds(seed) {
+  for (tremor, grid) in made_up.ranged_worlds(seed) {
     distant = steps * grid.east.step
     found = locate(tremor, grid, distant, margin)
     from = found.best.point
@@ -223,7 +224,7 @@ test "other locations may fit at any speed, and have the slowest that gives thei
 test "the slowest and fastest speeds are those at which any point is within the margin" (
   seed: u64,
 ) {
-  for (tremor, grid) in model.ranged_worlds(seed) {
+  for (tremor, grid) in made_up.ranged_worlds(seed) {
     trials = model.trials(tremor, grid)
     for margin in [0, 3, 50, 2000] {
       found = locate(tremor, grid, 3 * grid.east.step, margin)
@@ -235,7 +236,7 @@ test "the slowest and fastest speeds are those at which any point is within the 
 }
 
 test "a side or the bottom fits just when it's within the margin of a best fit inside" (seed: u64) {
-  for (tremor, grid) in model.worlds(seed) + model.ranged_worlds(seed) {
+  for (tremor, grid) in made_up.worlds(seed) + made_up.ranged_worlds(seed) {
     trials = model.trials(tremor, grid)
     outer = trials.filter(trial => model.is_on_side_or_bottom(trial.point, grid))
     for margin in [0, 3, 50, 2000] {
