@@ -2,6 +2,7 @@
 // worked cases are in command/, by subject, and use the helpers here.
 import server/scenarios { CommandResult, run_command }
 import ./command/samples { exact }
+import ./expected
 import ./model
 import ./requests
 
@@ -62,16 +63,16 @@ test "the report is the model's, and the score is the old search's" (seed: u64, 
       run_command(asked.arguments, input: asked.csv)
     }
 
-    places = Set.of(asked.stations.map(station => station.place)).size
+    places = model.place_count(asked.stations)
     needed = if is_range { 5 } else { 4 }
-    errors = asked.two_tremors()
+    errors = expected.shared_place_errors(asked)
     if not errors.is_empty() {
       expect ran.exit_code == 2 and ran.stdout == "" and errors.has(ran.stderr)
     } else if places < needed {
       refusal = "quake: too few stations: {places} of the {needed} different places needed\n"
       expect ran == CommandResult { exit_code: 1, stderr: refusal }
     } else {
-      expect ran == CommandResult { stdout: asked.expected_report(ran.stdout) }
+      expect ran == CommandResult { stdout: expected.report(asked, ran.stdout) }
 
       // Unlike --check, this gives the old search stations and a grid that the command didn't make.
       old_scores = model.each_speed(asked.speeds)
@@ -87,7 +88,7 @@ test "--brief says what the full report does, or fails as it does" (seed: u64) w
     full = run_command(asked.arguments, input: asked.csv)
     ran = run_command("--brief {asked.arguments}", input: asked.csv)
     if full.exit_code == 0 {
-      expect ran == CommandResult { stdout: requests.line_from(full.stdout) }
+      expect ran == CommandResult { stdout: expected.line_from(full.stdout) }
     } else {
       expect ran == full
     }

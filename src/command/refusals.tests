@@ -1,7 +1,7 @@
 // Files that get an error and no location, and some that come close.
 import server/scenarios { run_command }
+import ../expected { two_tremors_message }
 import ../main { expect_failure, expect_report, with_tool }
-import ../requests { two_tremors }
 import ./samples {
   coarse, exact, felt_again, first_schools, header, seven_schools, slow_waves, with_notes,
 }
@@ -116,14 +116,14 @@ test "a row that's days late has a wrong date, or at a shared place another trem
     expect_failure("", input, 2, message)
 
     with_annex = "{six_schools}Ashford Annex,0,0,2027-01-08T10:15:32.000Z\n"
-    expect_failure("", with_annex, 2, two_tremors("Ashford Primary", "Ashford Annex"))
+    expect_failure("", with_annex, 2, two_tremors_message("Ashford Primary", "Ashford Annex"))
   })
 }
 
 test "a file with an aftershock's rows added is refused" with scenarios {
   aftershock = seven_schools.trim_prefix(header).replace("T10:15", "T10:25")
   with_tool(() => {
-    message = two_tremors("Ashford Primary", "Ashford Primary")
+    message = two_tremors_message("Ashford Primary", "Ashford Primary")
     expect_failure(each(coarse, ""), seven_schools + aftershock, 2, message)
   })
 }
@@ -138,7 +138,7 @@ test "any two rows at a place are compared, and before the places are counted" w
     {elsewhere[1]}
     Library,0,0.0,2027-01-06T10:15:32.868Z
     """
-  with_tool(() => expect_failure("--brief", input, 2, two_tremors("Library", "Lab")))
+  with_tool(() => expect_failure("--brief", input, 2, two_tremors_message("Library", "Lab")))
 }
 
 test "exactly 10 seconds at one place is accepted, and so is a lone wrong clock" with scenarios {
