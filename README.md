@@ -1,11 +1,13 @@
 # Locating a School Quake
 
-`quake` locates an earthquake from the times at which it reached four or more schools, and with five it can find the wave's speed too. It finds the same best score as the schools' old C module, which tries every point of an underground grid. But it halves the ground into blocks, bounds the error that's possible in each, and discards those that can't win. The points that are left are scored by the old module's travel-time predictor.
+Schools with classroom seismometers can pool the times at which a tremor reached them. From those times, `quake` works out where the earthquake was, how deep it was and when it began. It also shows how far off each school's time is, and warns you when the answer can't be trusted. It needs schools in four different places, and with five it can find the wave's speed too.
 
-## Running it
-Build it with `stet release -o out/quake`, which needs a C compiler. Keep out/quake.foreign beside the program.
+It replaces the search in the schools' old C module, which tries every point of an underground grid. It finds the same best score, usually in far less time, because it skips the ground that can't win.
 
-The input is CSV, from a file or standard input. Places are in kilometres on any flat map that the schools share, and each time has `Z` or an offset such as `+01:00`.
+## Locating a quake
+Build the program with `stet release -o out/quake`, which needs a C compiler and takes a few minutes. If you move it, keep out/quake.foreign beside it.
+
+Give it a CSV file, by name or on standard input, with a row for each school. Places are in kilometres on any flat map that the schools share. Times should use the 24-hour clock, and end with `Z` or an offset such as `+01:00`.
 
     $ head -n 3 examples/tremor.csv
     school,east_km,north_km,arrival
@@ -30,37 +32,24 @@ The input is CSV, from a file or standard input. Places are in kilometres on any
     Fernhill               +25 ms
     Glen Road             +360 ms
 
-A positive error means that the tremor came later than predicted, so Glen Road should check its clock. The score is the sum of the errors, ignoring their signs. A best fit on any face of the grid is marked `DOUBTFUL`, as it is with `--east -20:5`.
+The program predicts each arrival from the distance and the wave's speed, and a school's timing error is how much later the tremor really came. Glen Road's is large, so it should check its clock. The score is the sum of the errors, ignoring their signs. The location that's shown, or the best fit, is the point of the grid with the lowest score.
 
-If distant points fit almost as well, the report names the best of them, and then the farthest, which says how far off the location may be. Five schools along a road can't tell one side of it from the other:
+### Options
+| Option | Default | Meaning |
+|-|-|-|
+| `--speed KM/S`, `--speed LOW:HIGH` | 6 | The wave's speed, or the range to find it in |
+| `--speed-step KM/S` | 0.1 | The step between a range's speeds, of which there may be 200 |
+| `--east LOW:HIGH`, `--north LOW:HIGH` | 50 km past the schools | Where to search, in km |
+| `--depth LOW:HIGH` | 0:40 | The depths to search, in km |
+| `--step KM` | 0.5 | The distance between the grid's points |
+| `--distant KM` | 10 | How far away another location has to be to be reported |
+| `--margin MS` | 50 | How much worse it may fit, for each school |
+| `--check` | | Also run the old search at each speed, and compare its lowest score |
+| `--brief` | | Print one line in place of the report |
 
-    A location 10.965 km away fits almost as well, with a score of 131 ms:
-    east 25.5 km, north 7.5 km, depth 31.5 km
-    The farthest that fits almost as well is 61.302 km away, with a score of 356 ms:
-    east 23.5 km, north -37.5 km, depth 0 km
+The grid's points and a range's speeds start at LOW, and take every step that doesn't pass HIGH. By default, the grid ends at the nearest whole kilometres that are 50 km past all the schools, or else at the map's edge.
 
-If none is farther than the first, it says `No farther point of the grid fits almost as well.` Only the grid is searched, so if the farthest is at its side or bottom, a larger grid may have a farther one.
-
-### Cautions
-Two more warnings can follow any `DOUBTFUL` lines, or stand in their place:
-
-    CAUTION: only 4 places, so one wrong clock can move the best fit and leave its score low.
-    CAUTION: a side or the bottom of the grid fits almost as well, so the quake may lie outside it.
-
-The first is given when the schools are in exactly the fewest different places allowed, which is 4, or 5 with a range of speeds. Another school somewhere else gives the fit something to be checked against.
-
-The second is given when the best fit isn't on the boundary, but a point on one of the four sides or the bottom fits almost as well, near or distant, at any speed. Try a wider or deeper grid. A point of the surface counts only where it's also on a side.
-
-### Files that are refused
-These mistakes in a pooled file get an error and exit code 2, and no location:
-- **Two rows at the same place whose arrivals are more than 10 seconds apart,** whatever their names. The file may hold two tremors or a wrong clock, and the error names two such schools.
-- **A cell that runs over more than one line,** in any column or the header. A ditto mark (`"`) starts one, and would swallow the rows below it. The error gives the line where the cell starts.
-- **A space within a time of day,** as in `10:15:34. 22Z`. Spaces around it are fine, as in `2027-01-06 11:15:34.022 +01:00`.
-
-### What it can't notice
-- Two tremors within 10 seconds of each other, or felt at different places, aren't noticed. They give a meaningless location, and may be slow.
-- A wrong clock can mislead with more places too, and then there's no caution about it.
-- Stations in one building can take many minutes. They get no warning, and nor does a coarse `--step`, which can miss a better fit between its points.
+The program exits with 0 for a location, even a doubtful one, 1 for too few stations, 2 for bad input or options, and 3 if the output couldn't be written. If `--check` finds a different score, it prints no location and exits with 4.
 
 ### Finding the speed
 A wrong speed can mislead without warning. The quake in examples/slow_waves.csv is 12 km deep, with waves of 5.3 km/s, and the default speed puts it at 6.5 km. If you don't know the speed, give a range. That needs schools in five different places.
@@ -78,7 +67,7 @@ A wrong speed can mislead without warning. The quake in examples/slow_waves.csv 
 
 **Depth and speed trade off:** a deeper quake with slower waves gives much the same arrivals, as it does here. So schools that know their speed should give just that one.
 
-A best speed that's the first or last of the range is marked `DOUBTFUL`, as it is with `--speed 5.5:7`. A distant location may fit at quite a different speed, so its line ends with its own.
+With a range, the best fit is the point and speed with the lowest score. The report also gives the slowest and fastest speeds at which any point fits almost as well. With just one speed, it says nothing of speed.
 
 ### One line, for a message or a log
 `--brief` prints one line in place of the report. It has the time when the quake began, the best fit and the number of schools, which counts every row.
@@ -96,20 +85,49 @@ If the report would have a doubt, a caution or a distant location, the line ends
     $ out/quake examples/tremor.csv --brief --east -20:5
     2027-01-06T10:15:29.881Z: east 5 km, north -10 km, depth 14 km, score 4155 ms from 7 schools; DOUBTFUL: the best fit is on the boundary of the grid; a location 10.012 km away fits almost as well (east 5 km, north -9.5 km, depth 4 km, score 4282 ms); the farthest is 14.08 km away (east 5 km, north -11.5 km, depth 0 km, score 4375 ms)
 
-### Options
-| Option | Default | Meaning |
-|-|-|-|
-| `--speed KM/S`, `--speed LOW:HIGH` | 6 | The wave's speed, or the range to find it in |
-| `--speed-step KM/S` | 0.1 | The step between a range's speeds, of which there may be 200 |
-| `--east LOW:HIGH`, `--north LOW:HIGH` | 50 km past the schools | Where to search, in km |
-| `--depth LOW:HIGH` | 0:40 | The depths to search, in km |
-| `--step KM` | 0.5 | The distance between the grid's points |
-| `--distant KM` | 10 | How far away another location has to be to be reported |
-| `--margin MS` | 50 | How much worse it may fit, for each school |
-| `--check` | | Also run the old search at each speed, and compare its lowest score |
-| `--brief` | | Print one line in place of the report |
+## When to distrust a location
+A point **fits almost as well** if its score is worse than the best by at most `--margin` for each school.
 
-It exits with 0 for a location, even a doubtful one, 1 for too few stations, 2 for bad input or options, 3 if the output couldn't be written, and 4 if `--check` finds a different score.
+### Doubts
+A best fit on the grid's boundary is marked `DOUBTFUL`, since the quake may lie outside the grid. The boundary is all six faces, including the surface. You can see this in the example with `--east -20:5`. A best speed that's the first or last of a range is marked `DOUBTFUL` too, as it is with `--speed 5.5:7`.
+
+When fits tie, one on the boundary is chosen, then one at the first or last speed, and then the slower one. So a tie can't make a doubtful answer look sure.
+
+### Cautions
+Two more warnings can follow any `DOUBTFUL` lines, or stand in their place:
+
+    CAUTION: only 4 places, so one wrong clock can move the best fit and leave its score low.
+    CAUTION: a side or the bottom of the grid fits almost as well, so the quake may lie outside it.
+
+The first is given when the schools are in exactly the fewest different places allowed, which is 4, or 5 with a range of speeds. Another school somewhere else gives the fit something to be checked against.
+
+The second is given when the best fit isn't on the boundary, but a point on one of the four sides or the bottom fits almost as well, near or distant, at any speed. Try a wider or deeper grid. A point of the surface counts only where it's also on a side.
+
+### Distant locations
+A point is distant if it's at least `--distant` from the best fit. If distant points fit almost as well, the report names the best of them, and then the farthest, which says how far off the location may be. For example, five schools along a road can't tell one side of it from the other:
+
+    A location 10.965 km away fits almost as well, with a score of 131 ms:
+    east 25.5 km, north 7.5 km, depth 31.5 km
+    The farthest that fits almost as well is 61.302 km away, with a score of 356 ms:
+    east 23.5 km, north -37.5 km, depth 0 km
+
+If none is farther than the first, the report says `No farther point of the grid fits almost as well.` Of points that are equally far, it names the one with the lowest score. With a range of speeds, each location is shown with its lowest score, and the slowest speed that gives that score.
+
+## Files that are refused
+A file with schools in fewer than four different places, or five with a range of speeds, gets exit code 1 and no location. These mistakes get an error and exit code 2:
+- **Two rows at the same place have arrivals more than 10 seconds apart,** whatever their names. The file may hold two tremors or a wrong clock, and the error names two such schools. This is checked before the day's gap and the number of places.
+- **Two arrivals are more than a day apart,** so one has the wrong date.
+- **A cell runs over more than one line,** in any column or the header. A ditto mark (`"`) starts such a cell, which would swallow the rows below it. The error gives the line where the cell starts.
+- **A time of day has a space within it,** as in `10:15:34. 22Z`. Spaces around it are fine, as in `2027-01-06 11:15:34.022 +01:00`.
+- **A time has AM or PM after its offset,** as in `+0100 PM`, however that's spaced.
+
+## Limits
+- Text after an offset such as `+0100` is taken for a zone's name and ignored. That suits `+0100 CET`, but `02:15:34 +0100 p.m.` is read as morning. Times should use the 24-hour clock.
+- The ground is taken to be flat, with every school at depth 0.
+- Only the grid's points and the chosen speeds are searched. A place between those points or outside the grid may fit better without your being told, so a coarse `--step` gets no warning. If the farthest location is at a side or the bottom, a larger grid may have a farther one.
+- A wrong speed or clock can put the best fit far from the real quake. With more than the fewest places, there's no caution about a wrong clock. With one speed, neither the report nor the line says which was assumed.
+- Two tremors within 10 seconds of each other, or felt at different places, aren't noticed. They give a meaningless location, and may be slow.
+- Stations in one building can take many minutes, and get no warning.
 
 ### How long it takes
 These times are with the default grid and margin, and are for the whole report. `--brief` makes the same searches.
@@ -127,56 +145,42 @@ With 200 speeds, the schools across 800 km take up to 2 s, and the two towns abo
 
 The score is always exact, and blocks that tie to within a few milliseconds can't be discarded. So if all the stations are within a few hundred metres, it can be slower than the old search. A fine step can then be very slow. That starts at about 100 m for such stations, and at 10 m for schools across a town. Clocks that are seconds out make more ties too: with those, the two towns take about 10 s, or a minute with `--speed 5:7`.
 
-## What's proved
-These hold for any input and options, in a run that finishes. They're about the grid's points and the chosen speeds, on flat ground. A place between those points or outside the grid may fit better without your being told, and a wrong speed or clock can put the best fit far from the real quake.
+## What's proved and what's only tested
+In short, it's proved that the program finds the best fit on the grid that you asked for, gives each warning just when it should, and prints what it found. It's only tested that the program reads your file and options rightly, that it finishes, and that the old search agrees with it.
 
-**What's searched**
-- The stations are the rows of the file that was named, or of standard input: all of them, in order, each with its own name, place and time. The proof starts from the rows that the CSV library returns.
-- No file is searched in which a cell runs over more than one line, by the CSV library's definition of a cell. That check refuses no other valid CSV.
-- No file is searched in which one place has arrivals more than 10 seconds apart, in whole milliseconds. Once its rows are read, that refusal comes before any other, and the schools that it finds are those of two such rows.
-- Other rows that can be read are accepted, unless their arrivals are more than a day apart or they're in fewer than four places, or five with a range of speeds. When rows are refused, no report or line is printed, and the exit code isn't 0.
-- The grid has every step from LOW that doesn't pass HIGH, and no other point. Without `--east` or `--north`, LOW and HIGH are the nearest whole kilometres that are 50 km past all the schools, or else the map's edge.
-- The speeds are every step from their LOW that doesn't pass their HIGH, and no other. The search also uses the `--distant` and `--margin` that were chosen. The proof starts from the options once they've been parsed.
+### Proved
+These hold for any input and options, in a run that finishes. They're about the grid's points and the chosen speeds, so the limits above still apply.
 
-**What's found**
-- The best fit is a point of the grid at one of the speeds. No other point, speed or start time gives a lower score.
-- Each station's error is its arrival time less the time predicted from that location, speed and start time. The score is the sum of those errors, ignoring signs.
-- The fit is doubtful if it's on the boundary, and only then. Otherwise it scores less than every point on the boundary, at every speed.
-- Its speed is doubtful if it's the first or last of a range, and only then. A fit with neither doubt also scores less than every point at those two speeds.
-- It has the caution about places if there are exactly four different ones, or five with a range, and only then.
-- It has the caution about a side or the bottom if it isn't on the boundary and a point of one of those fits almost as well at any of the speeds, and only then.
-- Ties go to the boundary, then to the first or last speed, and then to the slower speed.
-- If any distant point fits almost as well, at any of the speeds, the best such point is named. Otherwise none is. "Almost as well" means a score that's worse by at most `--margin` for each school.
-- If a point that fits almost as well is farther from the best fit than that one, the farthest such point is named too. Of those that are equally far, it has the lowest score.
-- Each of those two is a point of the grid, and fits almost as well. Its score is its lowest at any of the speeds, and its speed is the slowest that gives that score.
-- The slowest and fastest speeds that are named each have a point that fits almost as well. No slower or faster speed of the range has one.
+- **It searches what you asked for.** The stations are all of the file's rows, in order, and the grid, speeds, distance and margin follow your options. The proof starts from the rows and options that the libraries have parsed.
+- **It refuses the right files.** It never searches a file with a cell over several lines, too few places, or arrivals that are too far apart at one place or overall. It accepts any other rows that can be read. A refusal prints no location, and its exit code isn't 0.
+- **Nothing fits better.** No other point, speed or start time has a lower score than the best fit, and ties are broken as described above. Each school's error is the true one for that fit, and the score is their sum.
+- **The warnings are right.** Each doubt and caution is given just when its rule above says so. A fit with no doubt scores less than every point on the boundary, and less than every point at the first or last speed of a range.
+- **No distant location is hidden.** If any fit almost as well, the best and the farthest are named as described above, and otherwise none is. The slowest and fastest speeds that are named do fit almost as well, and none outside them does.
+- **It prints what it found, and nothing else.** No coordinate is rounded, and each school has its own error. The `--brief` line is a single line, with the report's values, its distant locations, and each of its warnings up to the comma. The proof stops where libraries line up the table and write the date.
+- **`--check` means what it says.** The output says that it was checked only if the old search ran at each speed, with the same stations and grid, and had the same lowest score. The proof stops where those are handed to C.
 
-**What's printed**
-- The report has the location, score and grid as they were found, with no coordinate rounded. It has a DOUBTFUL line for each doubt and then a CAUTION line for each caution, and none without one. If a distant location was found, it has its place, distance and score, and then the same for the farthest, or a line to say that none is farther.
-- With a range, it also has the best speed, the range, each distant location's speed, and the slowest and fastest. With one speed, it has none of those.
-- The start time is in the years 0 to 9999, so it can be written as a date.
-- Each school has one row in the table, with its own name and its own error. The proof stops where libraries line up those rows, and write the start time as a date.
-- The `--brief` line has the start time, location and score as they were found, written as the report writes them, and the number of rows. With a range, it also has the best, slowest and fastest speeds. It has the same doubts, cautions and distant locations as the report, and its only line break is at its end.
-- The output is that report, or with `--brief` that line, and nothing else.
-- With `--check`, nothing is printed unless the old search ran at each speed, with the same stations and grid, and its lowest score was the same. The output says that it was checked in that case, and in no other. The proof stops where the stations and grid are handed to C.
+### Checked on every call
+Each travel time that the search gets from C is checked to be the distance over the speed, rounded down to a millisecond. The proofs rest on that check, and the C code runs in a sandbox. Overflow is also checked as the program runs, and is proved not to happen in a block's bound.
 
-**Checked on every call:** each travel time that this search gets from C is the distance over the speed, rounded down. The proofs rest on that check, and the C code runs in a sandbox. Overflow is also checked as the program runs, and is proved not to happen in a block's bound.
-
-**Only tested:**
-- That the old C search finds the least score too, and so agrees with this one.
-- That a run finishes without a panic, how much ground it discards, and how quickly.
-- That the travel times come from the old predictor.
-- That runs with and without `--brief` choose the same point when several tie. Both are proved to call the search with what was asked for.
-- Turning CSV into rows and the command line into options, including their limits and defaults.
-- That a stray space never gets a time misread, which is tried at every position in eight spellings of a time.
-- Which line is given for a cell that runs over several.
-- The table's layout, the date's text, the wording of errors, and which exit code each has.
+### Only tested
+- The CSV is turned into the right rows, and the command line into the right options, with their limits and defaults.
+- A stray space never gets a time misread, which is tried at every position in eight spellings of a time. AM or PM after an offset is refused.
+- The travel times come from the old predictor, and the old search finds the least score too, so it agrees with this one.
+- A run finishes without a panic, and an ordinary one discards most of the ground and is quick.
+- Runs with and without `--brief` choose the same point when several tie.
+- The table's layout and the date's text are right, and so are each error's words, line number and exit code.
 
 The tests send made-up files and options through the whole command, and compare every byte of its report with a plain model's, its score with the old search's, and its `--brief` line with one that's copied out of the report. Those have up to 60 schools, 2,000 points and six speeds, anywhere on the map. The scripts in test/ compare the built program with the old search on 80 quakes of up to 100 schools and 250,000 points, 20 of them with a range of speeds, and on a few with millions of points. slow/many_rows.sh, which is run by hand, gives it 10 million rows.
 
 ## The code
+The search halves the grid into blocks, bounds the score that's possible in each, and discards those that can't win. The points that are left are scored with the old module's travel times.
+
+- src/main.stet is the command, and src/area.stet chooses its grid.
+- src/csv_rows.stet reads the rows, and src/readings.stet makes the stations from them. On the way, they're checked by src/csv_cells.stet, src/time_spelling.stet and src/arrivals.stet.
+- src/search.stet has the search and its claims, src/bound.stet bounds a block, and src/fit.stet scores a point. src/report.stet writes the result.
 - legacy/ is the old C module, and src/old_module.stet calls it.
-- src/search.stet has the search and its claims, src/bound.stet bounds a block, and src/fit.stet scores a point.
-- src/geometry.stet says what the claims mean by a distance and a grid's points, and src/wording.stet what a report or a line has to say. The code has its own versions, which are proved to agree, so a change to the report's words goes in both.
-- src/model.tests and src/requests.tests have the plain model and the made-up quakes.
-- NOTES.md has the rules that the spec doesn't give.
+- src/geometry.stet says what the claims mean by a distance and a grid's points, and src/wording.stet what a report or a line has to say. The code has its own versions, which are proved to agree.
+- src/model.tests is the plain model, and src/expected.tests puts its findings into words. src/made_up.tests and src/requests.tests make the quakes that src/main.tests tries them on. src/command/ has worked cases of the whole command, by subject.
+- NOTES.md has the rules that must always hold, and the details that aren't given here.
+
+The spec functions and the model are separate copies of the code's rules on purpose, so that one slip can't change both. A change to the report's words goes in src/report.stet, src/wording.stet and src/expected.tests. To check a change, run `stet prove --thorough` and then `stet test --thorough --scripts`.

@@ -74,3 +74,8 @@ test "no space gets an afternoon read as a morning, or midnight as noon" {
     expect arrival_ms(cell) is none
   }
 }
+
+// README.md lists this among the program's limits.
+test "other text after an offset is ignored as a zone's name, even if it's p.m." {
+  expect arrival_ms("2027-01-06 02:15:34 +0100 p.m.") == time.parse("2027-01-06T01:15:34Z")?.ms()
+}
