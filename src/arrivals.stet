@@ -1,7 +1,7 @@
 // Refuses rows whose arrivals are too far apart to be one tremor's.
 import ./csv_rows { Row }
 import ./ground { Point }
-import ./survey { max_arrival_ms }
+import ./survey { Arrival }
 
 const max_seconds_at_a_place = 10
 
@@ -73,13 +73,10 @@ pub spec fn are_within_a_day(rows: [Row]) -> Bool {
   }
 }
 
-pub fn check_within_a_day(rows: [Row]) {
-  claim succeeds == are_within_a_day(rows)
+// How long after the first row's arrival this row's came, if that's within a day.
+pub fn since(first: Row, row: Row) -> Arrival {
+  proved require first.arrival.ms() <= row.arrival.ms()
 
-  first = rows.min_by(row => row.arrival) else return
-  for row in rows {
-    if row.arrival.ms() - first.arrival.ms() > max_arrival_ms {
-      fail OverADayApart { first: first.school, later: row.school }
-    }
-  }
+  Arrival.of(row.arrival.ms() - first.arrival.ms())
+    else fail OverADayApart { first: first.school, later: row.school }
 }

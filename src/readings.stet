@@ -51,15 +51,12 @@ pub fn parse(text: Str, speeds: Speeds) -> Readings {
 
   rows = rows_of(text)
   arrivals.check_one_tremor(rows)
-  arrivals.check_within_a_day(rows)
-
   first = rows.min_by(row => row.arrival)
     else fail survey.TooFewStations { places: 0, needed: survey.places_needed(speeds) }
-  first_ms = first.arrival.ms()
-  stations = rows.map(row => Station { place: row.point(), arrival: row.arrival.ms() - first_ms })
+  stations = rows.map(row => Station { place: row.point(), arrival: arrivals.since(first, row) })
   Readings {
     schools: rows.map(row => row.school),
-    first_arrival: Moment.from_ms(first_ms),
+    first_arrival: Moment.from_ms(first.arrival.ms()),
     tremor: Survey(stations, speeds),
   }
 }
