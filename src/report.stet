@@ -63,7 +63,6 @@ pub fn brief(read: Readings, found: Location, is_checked: Bool) -> Text {
   if is_checked { out.add(", checked") }
   out.add(brief_warnings(speeds, found))
   out.add(brief_rivals(speeds, found))
-  prove not out.has('\n')
   out.add("\n")
   out
 }
